@@ -1,0 +1,28 @@
+fn read_samples(text: Str) -> List<F64> {
+  var record = Record {}
+  for line in text.lines() { record.add_line(line) }
+  record.samples
+}
+
+test "numbers are read in the usual forms, and comments are passed over" {
+  expect read_samples("# volts\n1\n -2.5 \n+3e-2\r\n  # more\n.5") == [1.0, -2.5, 0.03, 0.5]
+}
+
+test "a missing sample keeps its place" {
+  samples = read_samples("1\n{each("", "  ", "nan", "NaN", "-nan", "NA")}\n2")
+  expect samples.size == 3 and samples[1].is_nan() and samples[2] == 2.0
+}
+
+test "an infinity is a sample, and not a gap" {
+  expect read_samples("inf\n-Inf") == [F64.infinity(), -F64.infinity()]
+}
+
+test "anything else is refused, with its line number" {
+  line = each("volts", "0,5", "1 2", "1.5V", "1e999", "-")
+  expect read_samples("# top\n1\n{line}\n2") fails BadLine { number: 3, .. }
+}
+
+test "missing samples in a row are one gap" {
+  samples = read_samples("nan\n1\nnan\n\nnan\n2\n3\nnan")
+  expect count_missing(samples) == 5 and count_gaps(samples) == 3
+}
