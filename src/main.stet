@@ -1,14 +1,18 @@
 // The command: reads the options and the record, and prints the report.
 import cli
 import io
+import ./clipping
 import ./record { Record }
 import ./report
 
 // Averages the spectra of a recording, and reports its tones, harmonics, noise and distortion.
 // FILE, or standard input, has one sample on each line. A blank line, nan or NA marks a gap.
-data Options { file: cli.FileOrDash? }
+data Options {
+  file: cli.FileOrDash?,
+  clip: clipping.Rule = :guess,  // where samples clip: LEVEL for ±LEVEL, LOW:HIGH, auto or none
+}
 
-Options is cli.Cli { file as "FILE" }
+Options is cli.Cli { file as "FILE", clip as "-c --clip LIMITS" }
 
 const refused: u8 = 1
 const unreadable: u8 = 2
@@ -29,7 +33,7 @@ fn main() -> u8 {
     }
   }
 
-  io.write_stdout(report.render(recording.samples)) catch e {
+  io.write_stdout(report.render(recording.samples, options.clip)) catch e {
     return io.report(output_lost, "psa: the output is incomplete: {e}")
   }
 

@@ -24,3 +24,14 @@ test "gaps are counted" with scenarios {
     expect run_command("-", input: "1\n\nnan\n2\n").stdout.contains("1, with 2 samples missing")
   })
 }
+
+test "clipped samples are counted, by the limits that were given or guessed" with scenarios {
+  input = "0\n2\n2\n2\n-1\n2\n"
+  with_tool(() => {
+    expect run_command("", input).stdout.contains("4 samples at or above 2 (guessed")
+    expect run_command("--clip 1", input).stdout.contains("5 samples at or below -1, or at or")
+    expect run_command("--clip -1:3", input).stdout.contains("1 sample at or below -1")
+    expect run_command("--clip none", input).stdout.contains("0 samples (no limits)")
+    expect run_command("--clip 0", input).exit_code == 2
+  })
+}

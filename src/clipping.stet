@@ -1,0 +1,68 @@
+// Decides which samples are clipped.
+import ./span
+
+// The levels at which the recorder clips. An infinity stands for no limit on that side.
+pub data Limits { low: F64 = -F64.infinity(), high: F64 = F64.infinity() }
+
+pub fn Limits.clips(self, sample: F64) -> Bool { sample <= @low or sample >= @high }
+
+// What the user said about the limits.
+pub type Rule = guess | given(Limits)
+
+pub Rule is Shown {
+  fn text(self) -> Text {
+    match self {
+      :guess => "auto"
+      :given(limits) => if limits == Limits {} { "none" } else { "{limits.low}:{limits.high}" }
+    }
+  }
+}
+
+pub Rule is FromText {
+  misfit = "must be auto, none, a level above 0, or LOW:HIGH"
+
+  fn read(text: Str) -> Rule? {
+    if text == "auto" { return :guess }
+    if text == "none" { return :given(Limits {}) }
+    if text.to_float() is some(level) and level > 0.0 {
+      return :given(Limits { low: -level, high: level })
+    }
+
+    range = try span.parse(text)
+    :given(Limits { low: range.low, high: range.high })
+  }
+}
+
+// Two equal samples can lie on either side of a smooth peak, so it takes three to call it flat.
+const flat_top_samples = 3
+
+fn is_flat_at(samples: [F64], level: F64) -> Bool {
+  var in_a_row = 0
+  for sample in samples {
+    in_a_row = if sample == level { in_a_row + 1 } else { 0 }
+    if in_a_row == flat_top_samples { return true }
+  }
+
+  false
+}
+
+fn guess_limits(samples: [F64]) -> Limits {
+  var lowest = F64.infinity(), highest = -F64.infinity()
+  for sample in samples {
+    if not sample.is_finite() { continue }
+    if sample < lowest { lowest = sample }
+    if sample > highest { highest = sample }
+  }
+
+  var limits = Limits {}
+  if lowest.is_finite() and is_flat_at(samples, lowest) { limits.low = lowest }
+  if highest.is_finite() and is_flat_at(samples, highest) { limits.high = highest }
+  limits
+}
+
+pub fn Rule.limits_for(self, samples: [F64]) -> Limits {
+  match self {
+    :guess => guess_limits(samples)
+    :given(limits) => limits
+  }
+}
