@@ -1,0 +1,27 @@
+// Signals for the tests of other modules.
+import math { tau }
+import random
+import ./clipping { Limits }
+import ./segments { Shape }
+import ./welch { Method, Spectrum }
+import ./window { Window }
+
+// `cycles` is per sample, so it's the frequency divided by the rate.
+pub data Sine { cycles: F64, amplitude: F64 = 1.0 }
+
+// `noise` is the RMS level of white noise.
+pub fn signal(size: Size, sines: [Sine], offset: F64 = 0.0, noise: F64 = 0.0) -> List<F64> {
+  var rng = random.new(1)
+  List.filled_by(size, n => {
+    tones = math.sum_of(sines, sine => sine.amplitude * (tau * sine.cycles * F64(n) + 1.0).sin())
+    offset + tones + noise * rng.normal()
+  })
+}
+
+pub fn spectrum_of(samples: [F64], length: Size, window: Window = :blackman_harris7) -> Spectrum {
+  welch.estimate(samples, Limits {}, Method { shape: Shape.overlapping(length, 50), window })
+}
+
+pub fn is_within(actual: F64, expected: F64, tolerance: F64) -> Bool {
+  (actual - expected).abs() <= tolerance
+}

@@ -1,0 +1,110 @@
+// Welch's method: the average of the power spectra of tapered segments.
+import math
+import ./clipping { Limits }
+import ./fourier { Complex, Transform }
+import ./segments { Shape }
+import ./window { Window }
+
+pub data Method { shape: Shape, window: Window }
+
+// `power` has a bin for each frequency from 0 to half the rate. Each holds a mean square, in the
+// samples' unit squared, so the power in a range of frequencies is the sum of its bins.
+pub data Spectrum {
+  method: Method,
+  power: List<F64>,
+  mean: F64,
+  segment_count: Size,
+  covered_samples: Int,
+}
+
+// Outside this range, the samples' squares could overflow or vanish.
+const smallest_scale = 1e-100
+const largest_scale = 1e100
+
+pub data OutOfScale {}
+
+pub OutOfScale is Shown {
+  fn text(self) -> LogLine {
+    "the largest sample has to be between 1e-100 and 1e100 in size"
+  }
+}
+
+// Running totals over the segments so far.
+type Totals {
+  weights: List<F64>,
+  transform: Transform,
+  squares: List<F64>,
+  weighted_sum: F64 = 0.0,
+  largest_sample: F64 = 0.0,
+  count: Size = 0,
+}
+
+fn Totals.new(method: Method) -> Totals {
+  length = method.shape.length
+  Totals {
+    weights: method.window.weights(length),
+    transform: Transform(length),
+    squares: List.filled(length / 2 + 1, 0.0),
+  }
+}
+
+fn Totals.add(edit self, segment: [F64]) {
+  claim @count == old @count + 1
+
+  var values = List.filled_by(segment.size, n => Complex { re: segment[n] * @weights[n] })
+  @transform.apply(edit values)
+  for bin in 0..@squares.size { @squares[bin] += values[bin].squared_magnitude() }
+  @weighted_sum += values[0].re
+  for sample in segment { @largest_sample = max(@largest_sample, sample.abs()) }
+  @count += 1
+}
+
+fn Totals.average_power(self) -> List<F64> {
+  length = @weights.size
+  scale = F64(@count) * F64(length) * math.dot(@weights, @weights)
+  List.filled_by(@squares.size, bin => {
+    // A bin takes in its twin at the negative frequency. Those at 0 and half the rate have none.
+    sides = if bin == 0 or 2 * bin == length { 1.0 } else { 2.0 }
+    sides * @squares[bin] / scale
+  })
+}
+
+fn Totals.average_sample(self) -> F64 { @weighted_sum / (F64(@count) * math.sum(@weights)) }
+
+pub fn estimate(samples: [F64], limits: Limits, method: Method) -> Spectrum {
+  // Whatever is averaged is a whole segment, with no missing or clipped sample.
+  claim before Totals.add(_, segment) {
+    segment.size == method.shape.length
+      and every sample in segment { segments.is_sound(sample, limits) }
+  }
+
+  // The stated count is the number that were averaged, which is all that were placed.
+  claim if succeeds { result.segment_count == Totals.add.calls.size }
+  claim if succeeds {
+    result.segment_count == segments.place(samples, limits, method.shape).size
+  }
+
+  claim if samples.size < method.shape.length { fails }
+
+  length = method.shape.length
+  starts = segments.place(samples, limits, method.shape)
+  var totals = Totals(method)
+  for done, start in starts {
+    invariant totals.count == done and Totals.add.calls.size == done
+
+    totals.add(samples[start..start + length])
+  }
+
+  largest = totals.largest_sample
+  if largest > largest_scale or 0.0 < largest < smallest_scale { fail OutOfScale {} }
+  Spectrum {
+    method,
+    power: totals.average_power(),
+    mean: totals.average_sample(),
+    segment_count: totals.count,
+    covered_samples: segments.count_covered(starts, length),
+  }
+}
+
+pub fn Spectrum.length(self) -> Size { @method.shape.length }
+pub fn Spectrum.total_power(self) -> F64 { math.sum(@power) }

@@ -1,0 +1,48 @@
+// The tapers. Each is a sum of cosines, in the periodic form that suits a Fourier transform.
+import math { tau }
+
+pub table Window   | title: Str {
+  hann             | "Hann"
+  blackman_harris4 | "4-term Blackman-Harris"
+  blackman_harris7 | "7-term Blackman-Harris"
+}
+
+fn Window.coefficients(self) -> List<F64> {
+  match self {
+    :hann => [0.5, -0.5]
+    :blackman_harris4 => [0.35875, -0.48829, 0.14128, -0.01168]
+    :blackman_harris7 => [
+      0.27105140069342,
+      -0.43329793923448,
+      0.21812299954311,
+      -0.06592544638803,
+      0.01081174209837,
+      -0.00077658482522,
+      0.00001388721735,
+    ]
+  }
+}
+
+// How many bins a tone spreads to each side. The main lobe of n cosines ends n bins from its
+// center.
+pub fn Window.reach(self) -> Size { @coefficients().size }
+
+pub fn Window.weights(self, length: Size) -> List<F64> {
+  coefficients = @coefficients()
+  List.filled_by(length, n => {
+    var weight = 0.0
+    for k, coefficient in coefficients {
+      weight += coefficient * (tau * F64(k * n) / F64(length)).cos()
+    }
+
+    weight
+  })
+}
+
+test "a window rises from about 0 to 1 in the middle, and falls back the same way" {
+  weights = each(Window.all).weights(16)
+  expect weights[0].abs() < 1e-4 and (weights[8] - 1.0).abs() < 1e-12
+  for n in 1..=8 {
+    expect weights[n - 1] < weights[n] and (weights[n] - weights[16 - n]).abs() < 1e-12
+  }
+}
