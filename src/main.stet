@@ -1,18 +1,42 @@
 // The command: reads the options and the record, and prints the report.
 import cli
 import io
+import ./analysis { Settings }
 import ./clipping
 import ./record { Record }
 import ./report
+import ./segments { Percent, Shape }
+import ./units { Rate }
+import ./welch { Method }
+import ./window { Window }
+
+// In a shorter segment, the offset alone would take nearly every bin.
+type SegmentLength = Size where 16 <= it
 
 // Averages the spectra of a recording, and reports its tones, harmonics, noise and distortion.
 // FILE, or standard input, has one sample on each line. A blank line, nan or NA marks a gap.
 data Options {
   file: cli.FileOrDash?,
+  rate: Rate,  // samples per second
+  segment: SegmentLength = 4096,  // samples in each segment
+  overlap: Percent = 50,  // how much of a segment the next one shares
+  window: Window = :blackman_harris7,  // the taper
   clip: clipping.Rule = :guess,  // where samples clip: LEVEL for ±LEVEL, LOW:HIGH, auto or none
 }
 
-Options is cli.Cli { file as "FILE", clip as "-c --clip LIMITS" }
+Options is cli.Cli {
+  file as "FILE",
+  rate as "-r --rate HZ",
+  segment as "-n --segment N",
+  overlap as "--overlap PERCENT",
+  window as "-w --window",
+  clip as "-c --clip LIMITS"
+}
+
+fn Options.settings(self) -> Settings {
+  method = Method { shape: Shape.overlapping(@segment, @overlap), window: @window }
+  Settings { rate: @rate, method, clip: @clip }
+}
 
 const refused: u8 = 1
 const unreadable: u8 = 2
@@ -33,7 +57,18 @@ fn main() -> u8 {
     }
   }
 
-  io.write_stdout(report.render(recording.samples, options.clip)) catch e {
+  settings = options.settings()
+  survey = analysis.survey(recording.samples, settings.clip)
+  found = analysis.analyze(recording.samples, survey.limits, settings) catch e {
+    // The user needs to know whether gaps or clipping were to blame, and which limits were used.
+    if e is segments.Refusal(:no_clean_stretch(_)) {
+      io.print_error(report.record_section(survey, settings).trim_end())
+    }
+
+    return io.report(refused, "psa: {e}")
+  }
+
+  io.write_stdout(report.render(survey, found, settings)) catch e {
     return io.report(output_lost, "psa: the output is incomplete: {e}")
   }
 

@@ -1,11 +1,15 @@
 // These tests run the real main on a simulated machine.
 import server/scenarios { CommandResult, run_command }
+import ./signals { Sine, signal }
 
 fn with_tool(scene: fn()) { scenarios.run(main, autostart: false, scene) }
 
+fn column(samples: [F64]) -> Text { samples.map(sample => "{sample}\n").join("") }
+fn noise_column(size: Size) -> Text { column(signal(size, [], noise: 0.1)) }
+
 test "a line that isn't a sample is refused" with scenarios {
   with_tool(() => {
-    expect run_command("", input: "1\n2\n3,5\n") == CommandResult {
+    expect run_command("-r 1", input: "1\n2\n3,5\n") == CommandResult {
       exit_code: 1,
       stderr: "psa: line 3 isn't a sample, a gap or a # comment: 3,5\n",
     }
@@ -14,24 +18,62 @@ test "a line that isn't a sample is refused" with scenarios {
 
 test "a file that can't be read is reported" with scenarios {
   with_tool(() => {
-    expect run_command("x")
+    expect run_command("-r 1 x")
       == CommandResult { exit_code: 2, stderr: "psa: \"x\": no such file or folder\n" }
   })
 }
 
-test "gaps are counted" with scenarios {
+test "an option that is missing or out of range is refused" with scenarios {
+  arguments = each("", "-r 0", "-r -5", "-r nan", "-r 1 -n 15", "-r 1 --overlap 100", "-r 1 -c 0")
   with_tool(() => {
-    expect run_command("-", input: "1\n\nnan\n2\n").stdout.contains("1, with 2 samples missing")
+    outcome = run_command(arguments)
+    expect outcome.exit_code == 2 and outcome.stdout == ""
+  })
+}
+
+test "a record shorter than one segment is refused" with scenarios {
+  with_tool(() => {
+    expect run_command("-r 1 -n 16", noise_column(15)) == CommandResult {
+      exit_code: 1,
+      stderr: "psa: the record is shorter than one segment: it has 15 of the 16 samples needed\n",
+    }
+
+    expect run_command("-r 1 -n 16", noise_column(16)).stdout.contains("Segments     1 averaged")
+    expect run_command("-r 1").exit_code == 1
+    expect run_command("-r 1 -n 70000000000000000", noise_column(16)).exit_code == 1
+  })
+}
+
+test "a record with no clean stretch is refused, with what it holds" with scenarios {
+  with_tool(() => {
+    expect run_command("-r 10 -n 16", noise_column(15) + "\n1\n1\n1\n" + noise_column(15))
+      == CommandResult {
+        exit_code: 1,
+        stderr: """
+          Record       34 samples at 10 Hz, 3.4 s
+          Gaps         1, with 1 sample missing
+          Clipped      3 samples at or above 1 (guessed from flat tops; --clip sets the limits)
+          psa: no segment fits: every stretch of 16 samples has a gap or a clipped sample
+
+          """,
+      }
+  })
+}
+
+test "gaps and segments are counted" with scenarios {
+  with_tool(() => {
+    output = run_command("-r 1 -n 16 -", noise_column(33) + "\nnan\n" + noise_column(24)).stdout
+    expect output.contains("1, with 2 samples missing")
+    expect output.contains("Segments     5 averaged, covering 56 samples")
   })
 }
 
 test "clipped samples are counted, by the limits that were given or guessed" with scenarios {
-  input = "0\n2\n2\n2\n-1\n2\n"
+  input = "0\n2\n2\n2\n-1\n2\n" + noise_column(16)
   with_tool(() => {
-    expect run_command("", input).stdout.contains("4 samples at or above 2 (guessed")
-    expect run_command("--clip 1", input).stdout.contains("5 samples at or below -1, or at or")
-    expect run_command("--clip -1:3", input).stdout.contains("1 sample at or below -1")
-    expect run_command("--clip none", input).stdout.contains("0 samples (no limits)")
-    expect run_command("--clip 0", input).exit_code == 2
+    expect run_command("-r 1 -n 16", input).stdout.contains("4 samples at or above 2 (guessed")
+    expect run_command("-r 1 -n 16 -c 1", input).stdout.contains("5 samples at or below -1, or at")
+    expect run_command("-r 1 -n 16 -c -1:3", input).stdout.contains("1 sample at or below -1")
+    expect run_command("-r 1 -n 16 -c none", input).stdout.contains("0 samples (no limits)")
   })
 }

@@ -1,6 +1,7 @@
 // Words the results.
-import ./clipping { Limits }
-import ./record
+import ./analysis { Analysis, Settings, Survey }
+import ./clipping
+import ./units { format_decibels, significant }
 
 const label_width = 13
 
@@ -8,17 +9,16 @@ fn labeled(label: Str, text: Str) -> Text { "{label.pad_end(label_width)}{text}\
 
 fn sample_count(count: Int) -> Text { count.with_noun("sample", "samples") }
 
-fn describe_gaps(samples: [F64]) -> Text {
-  gaps = record.count_gaps(samples)
-  if gaps == 0 { return "none" }
-  "{gaps.with_commas()}, with {sample_count(record.count_missing(samples))} missing"
+fn describe_gaps(survey: Survey) -> Text {
+  if survey.gaps == 0 { return "none" }
+  "{survey.gaps.with_commas()}, with {sample_count(survey.missing)} missing"
 }
 
-fn describe_clipping(samples: [F64], rule: clipping.Rule, limits: Limits) -> Text {
-  count = sample_count(samples.count(sample => limits.clips(sample)))
+fn describe_clipping(survey: Survey, rule: clipping.Rule) -> Text {
+  count = sample_count(survey.clipped)
   var sides = List<Text>()
-  if limits.low.is_finite() { sides.push("at or below {limits.low}") }
-  if limits.high.is_finite() { sides.push("at or above {limits.high}") }
+  if survey.limits.low.is_finite() { sides.push("at or below {survey.limits.low}") }
+  if survey.limits.high.is_finite() { sides.push("at or above {survey.limits.high}") }
   levels = sides.join(", or ")
   match (rule, sides.is_empty()) {
     (:guess, true) => "{count} (no flat tops were found; --clip sets the limits)"
@@ -28,8 +28,35 @@ fn describe_clipping(samples: [F64], rule: clipping.Rule, limits: Limits) -> Tex
   }
 }
 
-pub fn render(samples: [F64], rule: clipping.Rule) -> Text {
-  labeled("Record", sample_count(samples.size))
-    + labeled("Gaps", describe_gaps(samples))
-    + labeled("Clipped", describe_clipping(samples, rule, rule.limits_for(samples)))
+pub fn record_section(survey: Survey, settings: Settings) -> Text {
+  seconds = significant(F64(survey.samples) / settings.rate)
+  labeled("Record", "{sample_count(survey.samples)} at {settings.rate} Hz, {seconds} s")
+    + labeled("Gaps", describe_gaps(survey))
+    + labeled("Clipped", describe_clipping(survey, settings.clip))
+}
+
+fn method_section(found: Analysis) -> Text {
+  spectrum = found.spectrum
+  shape = spectrum.method.shape
+  count = spectrum.segment_count.with_commas()
+  overlap = (shape.length - shape.hop).with_commas()
+  bins = spectrum.power.size.with_commas()
+  labeled("Segments", "{count} averaged, covering {sample_count(spectrum.covered_samples)}")
+    + labeled(
+      "Window",
+      "{spectrum.method.window.title}, {sample_count(shape.length)}, overlapping by {overlap}",
+    )
+    + labeled("Bins", "{bins}, {significant(found.axis.bin_width())} Hz apart")
+    + labeled("Levels", "0 dB is a mean square of 1, in the samples' own unit")
+}
+
+fn figures_section(found: Analysis) -> Text {
+  total = found.spectrum.total_power()
+  labeled("Total", "{format_decibels(total)} dB, RMS {significant(total.sqrt())}")
+    + labeled("Offset", significant(found.spectrum.mean))
+}
+
+pub fn render(survey: Survey, found: Analysis, settings: Settings) -> Text {
+  sections = [record_section(survey, settings) + method_section(found), figures_section(found)]
+  sections.join("\n")
 }

@@ -1,0 +1,28 @@
+// Takes a record through each stage, and gathers what the report needs.
+import ./clipping { Limits }
+import ./record
+import ./units { Axis, Rate }
+import ./welch { Method, Spectrum }
+
+pub data Settings { rate: Rate, method: Method, clip: clipping.Rule }
+
+// What the record holds, which is known even if it's then refused.
+pub data Survey { samples: Size, gaps: Int, missing: Int, limits: Limits, clipped: Int }
+
+pub fn survey(samples: [F64], clip: clipping.Rule) -> Survey {
+  limits = clip.limits_for(samples)
+  Survey {
+    samples: samples.size,
+    gaps: record.count_gaps(samples),
+    missing: record.count_missing(samples),
+    limits,
+    clipped: samples.count(sample => limits.clips(sample)),
+  }
+}
+
+pub data Analysis { axis: Axis, spectrum: Spectrum }
+
+pub fn analyze(samples: [F64], limits: Limits, settings: Settings) -> Analysis {
+  spectrum = welch.estimate(samples, limits, settings.method)
+  Analysis { axis: Axis { rate: settings.rate, length: spectrum.length() }, spectrum }
+}
