@@ -1,0 +1,95 @@
+// Finds the tones in a spectrum: the narrow peaks that stand out from the bins around them.
+import math
+import ./welch { Spectrum }
+
+// A peak spreads over the bins `first..end`. `position` is its center, in fractions of a bin.
+pub data Peak { top: Int, first: Int, end: Int, position: F64, power: F64 }
+
+type Summit { bin: Int, background: F64 }
+
+// How many bins on each side of a peak it's compared with. Another tone fills less than half.
+const neighborhood = 48
+
+// Below this part of the total power, a peak may be no more than rounding in the arithmetic.
+const rounding_floor = 1e-24
+
+pub fn median(values: [F64]) -> F64? {
+  sorted = values.sorted_by(value => value)
+  if sorted.is_empty() { return none }
+  (sorted[(sorted.size - 1) / 2] + sorted[sorted.size / 2]) / 2.0
+}
+
+// How many times its background a peak has to be. Noise is ragged in a single segment and smooths
+// out with averaging, so this falls from 20 dB to 3 dB. Overlap adds no new samples, so it's left
+// out.
+fn needed_prominence(spectrum: Spectrum) -> F64 {
+  independent_segments = F64(spectrum.covered_samples) / F64(spectrum.length())
+  max(2.0, 1.0 + 99.0 / independent_segments)
+}
+
+// The offset's bins, which are those below `reach`, are left out so that a large offset doesn't
+// hide a low tone. The bin just before still counts, or the slope down from them would look like a
+// peak.
+fn is_summit(power: [F64], bin: Int, reach: Size) -> Bool {
+  height = power[bin]
+  power[bin - 1] < height
+    and power[max(reach, bin - reach)..bin].all(other => other < height)
+    and power[bin..min(power.size, bin + reach + 1)].all(other => other <= height)
+}
+
+// Takes the higher side, so that the edge of a filter's passband isn't a peak. Near an end of the
+// spectrum one side is too short to trust by itself, and the two are pooled.
+fn background(power: [F64], bin: Int, reach: Size) -> F64? {
+  below = power[reach..max(reach, bin - reach)].last_items(neighborhood)
+  above = power[min(power.size, bin + reach + 1)..].first_items(neighborhood)
+  if below.size < neighborhood or above.size < neighborhood { return median(below + above) }
+  max(try median(below), try median(above))
+}
+
+fn find_summits(spectrum: Spectrum) -> List<Summit> {
+  power = spectrum.power
+  reach = spectrum.method.window.reach()
+  prominence = needed_prominence(spectrum)
+  lowest = spectrum.total_power() * rounding_floor
+  var summits = List<Summit>()
+  for bin in reach..power.size {
+    if power[bin] <= lowest or not is_summit(power, bin, reach) { continue }
+    if background(power, bin, reach) is some(level) and power[bin] > prominence * level {
+      summits.push(Summit { bin, background: level })
+    }
+  }
+
+  summits
+}
+
+// The center of mass of the power above the background. For these windows, that's a sine's
+// frequency.
+fn center(power: [F64], summit: Summit, first: Int, end: Int) -> F64 {
+  var mass = 0.0, moment = 0.0
+  for bin in first..end {
+    excess = max(power[bin] - summit.background, 0.0)
+    mass += excess
+    moment += excess * F64(bin - summit.bin)
+  }
+
+  F64(summit.bin) + moment / mass
+}
+
+// Returns the peaks, strongest first. Two that are close split the bins between them.
+pub fn find(spectrum: Spectrum) -> List<Peak> {
+  power = spectrum.power
+  reach = spectrum.method.window.reach()
+  summits = find_summits(spectrum)
+  var peaks = List<Peak>()
+  for i, summit in summits {
+    top = summit.bin
+    var first = max(reach, top - reach), end = min(power.size, top + reach + 1)
+    if summits.get(i - 1) is some(before) { first = max(first, (before.bin + top) / 2 + 1) }
+    if summits.get(i + 1) is some(after) { end = min(end, (top + after.bin) / 2 + 1) }
+    position = center(power, summit, first, end)
+    peaks.push(Peak { top, first, end, position, power: math.sum(power[first..end]) })
+  }
+
+  peaks.sort_by(peak => -peak.power)
+  peaks
+}
