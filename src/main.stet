@@ -11,7 +11,7 @@ import ./welch { Method }
 import ./window { Window }
 
 // In a shorter segment, the offset alone would take nearly every bin.
-type SegmentLength = Size where 16 <= it
+type SegmentLength = Int where 16 <= it
 
 // Averages the spectra of a recording, and reports its tones, harmonics, noise and distortion.
 // FILE, or standard input, has one sample on each line. A blank line, nan or NA marks a gap.

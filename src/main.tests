@@ -40,7 +40,7 @@ test "a record shorter than one segment is refused" with scenarios {
 
     expect run_command("-r 1 -n 16", noise_column(16)).stdout.contains("Segments     1 averaged")
     expect run_command("-r 1").exit_code == 1
-    expect run_command("-r 1 -n 70000000000000000", noise_column(16)).exit_code == 1
+    expect run_command("-r 1 -n 9223372036854775807", noise_column(16)).exit_code == 1
   })
 }
 

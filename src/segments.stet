@@ -2,18 +2,18 @@
 import ./clipping { Limits }
 
 // `hop` is the distance from the start of one segment to the start of the next.
-pub data Shape { length: Size, hop: Size } where 1 <= hop <= length
+pub data Shape { length: Int, hop: Int } where 1 <= hop <= length
 
 pub type Percent = Int where 0 <= it <= 99, "must be from 0 to 99"
 
 // The overlap is rounded down to whole samples.
-pub fn Shape.overlapping(length: Size, overlap: Percent) -> Shape {
+pub fn Shape.overlapping(length: Int, overlap: Percent) -> Shape {
   require length >= 1
 
-  Shape { length, hop: length - length * overlap / 100 }
+  Shape { length, hop: length - Int(i128(length) * i128(overlap) / 100) }
 }
 
-pub type Refusal = too_short(samples: Size, length: Size) | no_clean_stretch(length: Size)
+pub type Refusal = too_short(samples: Size, length: Int) | no_clean_stretch(length: Size)
 
 pub Refusal is Shown {
   fn text(self) -> LogLine {
