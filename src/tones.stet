@@ -1,0 +1,89 @@
+// Measures the main tone, its harmonics and whatever else a spectrum holds.
+import math
+import ./bins { Layout, Split }
+import ./harmonics { Harmonic }
+import ./peaks { Peak }
+import ./welch { Spectrum }
+
+// Some bins, and the power in them.
+pub data Share { bin_count: Int, power: F64 }
+
+pub fn share_of(spectrum: Spectrum, members: [Int]) -> Share {
+  Share { bin_count: members.size, power: math.sum_of(members, bin => spectrum.power[bin]) }
+}
+
+// How far a harmonic's level can be trusted.
+pub table Clarity | remark: Str {
+  clear           | ""
+  no_peak         | "no clear peak"
+  crowded         | "overlaps something else"
+  hidden          | "hidden by the offset, the tone or a lower harmonic"
+}
+
+pub data Overtone { harmonic: Harmonic, share: Share, clarity: Clarity }
+
+// `others` are the peaks that are neither the main tone nor one of its harmonics, strongest first.
+pub data Tones { main: Peak?, overtones: List<Overtone>, others: List<Peak>, split: Split }
+
+// Noise can move a weak peak's top by about this many bins.
+const top_tolerance = 2
+
+// Another tone is worth a remark if it gives a harmonic's bins more than this part of their power.
+const intrusion = 0.1
+
+fn is_at(peak: Peak, harmonic: Harmonic) -> Bool {
+  (peak.top - harmonic.bin).abs() <= top_tolerance
+}
+
+fn clarity(spectrum: Spectrum, found: [Peak], harmonic: Harmonic, own: [Int]) -> Clarity {
+  if not own.has(harmonic.bin) { return :hidden }
+  reach = spectrum.method.window.reach()
+  wanted = min(spectrum.power.size, harmonic.bin + reach + 1) - max(0, harmonic.bin - reach)
+  if own.size < wanted { return :crowded }
+
+  strangers = found.filter(peak => not is_at(peak, harmonic))
+  borrowed = own.filter(bin => strangers.any(peak => peak.first <= bin < peak.end))
+  if share_of(spectrum, borrowed).power > intrusion * share_of(spectrum, own).power {
+    return :crowded
+  }
+
+  if found.any(peak => is_at(peak, harmonic)) { :clear } else { :no_peak }
+}
+
+pub fn measure(spectrum: Spectrum, highest_order: Size) -> Tones {
+  claim every bin in 0..spectrum.power.size { result.split.times_counted(bin) == 1 }
+
+  bare = Layout { bin_count: spectrum.power.size, reach: spectrum.method.window.reach() }
+  found = peaks.find(spectrum)
+  tone = found.first()
+    else return Tones { main: none, overtones: [], others: [], split: bins.split(bare) }
+
+  located = harmonics.locate(tone.position, spectrum.length(), highest_order)
+  split = bins.split(Layout {
+    ..bare,
+    tone_first: tone.first,
+    tone_end: tone.end,
+    harmonic_centers: located.map(harmonic => harmonic.bin),
+  })
+
+  overtones = List.filled_by(located.size, i => Overtone {
+    harmonic: located[i],
+    share: share_of(spectrum, split.harmonics[i]),
+    clarity: clarity(spectrum, found, located[i], split.harmonics[i]),
+  })
+
+  others = found[1..].filter(peak => not located.any(harmonic => is_at(peak, harmonic)))
+  Tones { main: tone, overtones, others, split }
+}
+
+// Where the power goes. The four shares have no bin in common, and leave none out.
+pub data Budget { offset: Share, tone: Share, harmonics: Share, noise: Share }
+
+pub fn budget(spectrum: Spectrum, split: Split) -> Budget {
+  Budget {
+    offset: share_of(spectrum, split.offset),
+    tone: share_of(spectrum, split.tone),
+    harmonics: share_of(spectrum, split.harmonics.flat_map(members => members)),
+    noise: share_of(spectrum, split.noise),
+  }
+}

@@ -1,0 +1,55 @@
+import ./signals { Sine, is_within, signal, spectrum_of }
+import ./window { Window }
+
+fn at_bin(position: F64, amplitude: F64 = 1.0) -> Sine {
+  Sine { cycles: position / 1024.0, amplitude }
+}
+
+fn tones_of(sines: [Sine], highest_order: Size) -> Tones {
+  measure(spectrum_of(signal(4096, sines, noise: 1e-7), 1024), highest_order)
+}
+
+fn clarities(tones: Tones) -> List<Clarity> { tones.overtones.map(overtone => overtone.clarity) }
+
+test "harmonics are measured where they fold back" {
+  tone = 217.3
+  tones = tones_of(
+    [at_bin(tone), at_bin(2.0 * tone, 0.1), at_bin(3.0 * tone, 0.01), at_bin(5.0 * tone, 0.001)],
+    5,
+  )
+  expect clarities(tones) == [:clear, :clear, :no_peak, :clear] and tones.others.is_empty()
+  for (index, position, power) in [(0, 434.6, 5e-3), (1, 372.1, 5e-5), (3, 62.5, 5e-7)] {
+    expect is_within(tones.overtones[index].harmonic.position, position, 1e-4)
+    expect is_within(tones.overtones[index].share.power / power, 1.0, 1e-3)
+  }
+}
+
+test "a tone that isn't a harmonic is listed, and its bins count as noise" {
+  tones = tones_of([at_bin(100.0), at_bin(150.0, 0.1), at_bin(400.0, 0.2)], 3)
+  expect tones.others.map(peak => peak.top) == [400, 150]
+  expect tones.split.noise.has(150) and tones.split.noise.has(400)
+}
+
+test "at a quarter of the rate, harmonics land on the tone, the offset and each other" {
+  tones = tones_of([at_bin(256.0)], 6)
+  expect clarities(tones)[1..] == [:hidden, :hidden, :hidden, :hidden]
+  expect tones.overtones.all(overtone => overtone.share.power < 1e-12)
+}
+
+test "a harmonic is crowded by a close harmonic or another tone" {
+  expect clarities(tones_of([at_bin(203.0)], 3)) == [:crowded, :crowded]
+  tones = tones_of([at_bin(100.0), at_bin(205.0, 0.1)], 2)
+  expect clarities(tones) == [:crowded] and tones.others.map(peak => peak.top) == [205]
+}
+
+type Length = Size where 16 <= it <= 300
+
+test "the four shares add up to the whole spectrum" (length: Length, part: u8, taper: Window) {
+  cycles = F64(part) / 510.0
+  sines = [Sine { cycles }, Sine { cycles: 3.0 * cycles, amplitude: 0.3 }]
+  spectrum = spectrum_of(signal(2 * length, sines, offset: 0.5, noise: 0.01), length, taper)
+  parts = budget(spectrum, measure(spectrum, 10).split)
+  shares = [parts.offset, parts.tone, parts.harmonics, parts.noise]
+  expect shares.sum(share => share.bin_count) == length / 2 + 1
+  expect is_within(math.sum_of(shares, share => share.power), spectrum.total_power(), 1e-12)
+}
