@@ -23,7 +23,13 @@ pub table Clarity | remark: Str {
 pub data Overtone { harmonic: Harmonic, share: Share, clarity: Clarity }
 
 // `others` are the peaks that are neither the main tone nor one of its harmonics, strongest first.
-pub data Tones { main: Peak?, overtones: List<Overtone>, others: List<Peak>, split: Split }
+pub data Tones {
+  main: Peak?,
+  runner_up: Peak?,
+  overtones: List<Overtone>,
+  others: List<Peak>,
+  split: Split,
+}
 
 // Noise can move a weak peak's top by about this many bins.
 const top_tolerance = 2
@@ -55,8 +61,13 @@ pub fn measure(spectrum: Spectrum, highest_order: Size) -> Tones {
 
   bare = Layout { bin_count: spectrum.power.size, reach: spectrum.method.window.reach() }
   found = peaks.find(spectrum)
-  tone = found.first()
-    else return Tones { main: none, overtones: [], others: [], split: bins.split(bare) }
+  tone = found.first() else return Tones {
+    main: none,
+    runner_up: none,
+    overtones: [],
+    others: [],
+    split: bins.split(bare),
+  }
 
   located = harmonics.locate(tone.position, spectrum.length(), highest_order)
   split = bins.split(Layout {
@@ -73,7 +84,7 @@ pub fn measure(spectrum: Spectrum, highest_order: Size) -> Tones {
   })
 
   others = found[1..].filter(peak => not located.any(harmonic => is_at(peak, harmonic)))
-  Tones { main: tone, overtones, others, split }
+  Tones { main: tone, runner_up: found.get(1), overtones, others, split }
 }
 
 // Where the power goes. The four shares have no bin in common, and leave none out.

@@ -1,0 +1,55 @@
+import ./signals { Sine, is_within, signal, spectrum_of }
+import ./units { decibels }
+
+fn ratios_of(samples: [F64], length: Size, highest_order: Size) -> Ratios {
+  spectrum = spectrum_of(samples, length)
+  found = tones.measure(spectrum, highest_order)
+  floor = noise_floor(spectrum, found.split.noise)
+  ratios(spectrum, found, tones.budget(spectrum, found.split), floor)
+}
+
+fn is_level(ratio: F64?, expected: F64, tolerance: F64) -> Bool {
+  ratio is some(value) and is_within(decibels(value), expected, tolerance)
+}
+
+const tone = Sine { cycles: 0.0913 }
+
+test "white noise is spread evenly, and a tone raises only the mean" {
+  spectrum = spectrum_of(signal(50_000, [tone], noise: 0.1), 256)
+  floor = noise_floor(spectrum, List.filled_by(120, i => i + 7)) else panic("there are noise bins")
+  expect is_level(floor.median / (0.01 / 128.0), 0.0, 0.15) and floor.mean > 10.0 * floor.median
+}
+
+test "the ratios are those of the signal that was made" {
+  sines = [
+    tone,
+    Sine { cycles: 2.0 * 0.0913, amplitude: 0.003 },
+    Sine { cycles: 7.0 * 0.0913, amplitude: 0.004 },
+  ]
+  noise = 1e-3 / 2.0.sqrt()
+  measured = ratios_of(signal(50_000, sines, offset: 5.0, noise), 1024, 7)
+
+  // This is about 60 dB. The noise that's drawn is a little stronger than what was asked for.
+  snr = decibels(0.5 / spectrum_of(signal(50_000, [], noise: noise), 1024).total_power())
+  expect is_level(measured.full_band_snr, snr, 0.1)
+
+  // The offset, the tone and six harmonics, of which two pairs overlap, take 90 of the 513 bins.
+  expect is_level(measured.snr, snr + decibels(513.0 / 423.0), 0.1)
+  expect is_level(measured.thd, decibels(25e-6), 0.1)
+  expect is_level(measured.sinad, -decibels(26e-6), 0.1)
+  expect is_level(measured.sfdr, -decibels(16e-6), 0.1)
+}
+
+test "another tone limits the SNR and the spurious-free range, but isn't distortion" {
+  measured = ratios_of(signal(4096, [tone, Sine { cycles: 0.14, amplitude: 0.01 }]), 1024, 3)
+  expect is_level(measured.snr, 40.0, 0.01) and is_level(measured.sfdr, 40.0, 0.01)
+  expect measured.thd is some(thd) and thd < 1e-15
+}
+
+test "a ratio with nothing to measure is left out" {
+  expect ratios_of(signal(1024, [], noise: 1.0), 256, 10) == Ratios {}
+  expect ratios_of(signal(1024, [tone]), 256, 1).thd is none
+
+  no_noise_bins = ratios_of(signal(1024, [tone]), 256, 200)
+  expect no_noise_bins.snr is none and no_noise_bins.sinad is none and no_noise_bins.thd is not none
+}
