@@ -1,10 +1,12 @@
 // Takes a record through each stage, and gathers what the report needs.
 import ./clipping { Limits }
+import ./quality { Floor, Ratios }
 import ./record
+import ./tones { Budget, Tones }
 import ./units { Axis, Rate }
 import ./welch { Method, Spectrum }
 
-pub data Settings { rate: Rate, method: Method, clip: clipping.Rule }
+pub data Settings { rate: Rate, method: Method, clip: clipping.Rule, highest_order: Int }
 
 // What the record holds, which is known even if it's then refused.
 pub data Survey { samples: Size, gaps: Int, missing: Int, limits: Limits, clipped: Int }
@@ -20,9 +22,21 @@ pub fn survey(samples: [F64], clip: clipping.Rule) -> Survey {
   }
 }
 
-pub data Analysis { axis: Axis, spectrum: Spectrum }
+pub data Analysis {
+  axis: Axis,
+  spectrum: Spectrum,
+  tones: Tones,
+  budget: Budget,
+  floor: Floor?,
+  ratios: Ratios,
+}
 
 pub fn analyze(samples: [F64], limits: Limits, settings: Settings) -> Analysis {
   spectrum = welch.estimate(samples, limits, settings.method)
-  Analysis { axis: Axis { rate: settings.rate, length: spectrum.length() }, spectrum }
+  axis = Axis { rate: settings.rate, length: spectrum.length() }
+  found = tones.measure(spectrum, settings.highest_order)
+  budget = tones.budget(spectrum, found.split)
+  floor = quality.noise_floor(spectrum, found.split.noise)
+  ratios = quality.ratios(spectrum, found, budget, floor)
+  Analysis { axis, spectrum, tones: found, budget, floor, ratios }
 }

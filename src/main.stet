@@ -12,6 +12,7 @@ import ./window { Window }
 
 // In a shorter segment, the offset alone would take nearly every bin.
 type SegmentLength = Int where 16 <= it
+type Order = Int where 1 <= it
 
 // Averages the spectra of a recording, and reports its tones, harmonics, noise and distortion.
 // FILE, or standard input, has one sample on each line. A blank line, nan or NA marks a gap.
@@ -22,7 +23,8 @@ data Options {
   overlap: Percent = 50,  // how much of a segment the next one shares
   window: Window = :blackman_harris7,  // the taper
   clip: clipping.Rule = :guess,  // where samples clip: LEVEL for ±LEVEL, LOW:HIGH, auto or none
-}
+  harmonics: Order = 10,  // the highest harmonic to measure
+} where harmonics <= segment, "--harmonics can't be above --segment"
 
 Options is cli.Cli {
   file as "FILE",
@@ -30,12 +32,13 @@ Options is cli.Cli {
   segment as "-n --segment N",
   overlap as "--overlap PERCENT",
   window as "-w --window",
-  clip as "-c --clip LIMITS"
+  clip as "-c --clip LIMITS",
+  harmonics as "--harmonics N"
 }
 
 fn Options.settings(self) -> Settings {
   method = Method { shape: Shape.overlapping(@segment, @overlap), window: @window }
-  Settings { rate: @rate, method, clip: @clip }
+  Settings { rate: @rate, method, clip: @clip, highest_order: @harmonics }
 }
 
 const refused: u8 = 1

@@ -24,7 +24,17 @@ test "a file that can't be read is reported" with scenarios {
 }
 
 test "an option that is missing or out of range is refused" with scenarios {
-  arguments = each("", "-r 0", "-r -5", "-r nan", "-r 1 -n 15", "-r 1 --overlap 100", "-r 1 -c 0")
+  arguments = each(
+    "",
+    "-r 1 --harmonics 0",
+    "-r 1 -n 16 --harmonics 17",
+    "-r 0",
+    "-r -5",
+    "-r nan",
+    "-r 1 -n 15",
+    "-r 1 --overlap 100",
+    "-r 1 -c 0",
+  )
   with_tool(() => {
     outcome = run_command(arguments)
     expect outcome.exit_code == 2 and outcome.stdout == ""
@@ -75,5 +85,55 @@ test "clipped samples are counted, by the limits that were given or guessed" wit
     expect run_command("-r 1 -n 16 -c 1", input).stdout.contains("5 samples at or below -1, or at")
     expect run_command("-r 1 -n 16 -c -1:3", input).stdout.contains("1 sample at or below -1")
     expect run_command("-r 1 -n 16 -c none", input).stdout.contains("0 samples (no limits)")
+  })
+}
+
+// Whether some line has just these words, however they're spaced.
+fn has_row(output: Str, words: Str) -> Bool {
+  output.lines().any(line => line.words().list().join(" ") == words)
+}
+
+test "the report has the tones that were put in" with scenarios {
+  sines = [
+    Sine { cycles: 0.21, amplitude: 2.0 },
+    Sine { cycles: 0.63, amplitude: 0.02 },
+    Sine { cycles: 0.1, amplitude: 0.002 },
+  ]
+  input = column(signal(1024, sines, offset: 0.5, noise: 1e-8))
+  with_tool(() => {
+    output = run_command("-r 1000 -n 512 --harmonics 3", input).stdout
+    for row in [
+      "Offset 0.5",
+      "Main tone 210.00 Hz, 3.01 dB, amplitude 2",
+      "THD -40.00 dB, 1%",
+      "SINAD 39.96 dB",
+      "SFDR 40.00 dB",
+      "3 370.00 -36.99 -40.00 folded",
+      "1 100.00 -56.99 -60.00",
+      "offset 7 -6.02 11.1101",
+      "tone 15 3.01 88.8809",
+      "harmonics 30 -36.99 0.0089",
+      "noise 205 -56.99 0.0001",
+      "total 257 3.52 100.0000",
+    ] {
+      expect has_row(output, row)
+    }
+  })
+}
+
+test "silence has no tone and no ratios" with scenarios {
+  with_tool(() => {
+    output = run_command("-r 1 -n 64 -c 1", "0\n".repeat(64)).stdout
+    expect has_row(output, "Main tone none stands out from the noise")
+    expect has_row(output, "SNR not measured") and has_row(output, "total 33 -inf -")
+    expect not output.contains("NaN")
+  })
+}
+
+test "only the ten strongest other tones are listed" with scenarios {
+  sines = List.filled_by(13, i => Sine { cycles: 0.03 * F64(i + 1), amplitude: 1.0 / F64(i + 1) })
+  with_tool(() => {
+    output = run_command("-r 100 -n 1024 --harmonics 1", column(signal(1024, sines))).stdout
+    expect has_row(output, "10 33.0000 -23.84 -20.83") and has_row(output, "and 2 weaker ones")
   })
 }

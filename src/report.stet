@@ -1,6 +1,7 @@
 // Words the results.
 import ./analysis { Analysis, Settings, Survey }
 import ./clipping
+import ./tables
 import ./units { format_decibels, significant }
 
 const label_width = 13
@@ -50,13 +51,50 @@ fn method_section(found: Analysis) -> Text {
     + labeled("Levels", "0 dB is a mean square of 1, in the samples' own unit")
 }
 
+fn describe_tone(found: Analysis) -> Text {
+  peak = found.tones.main else return "none stands out from the noise"
+  power = found.budget.tone.power
+  amplitude = significant((2.0 * power).sqrt())
+  "{found.axis.format_bins(peak.position)} Hz, {format_decibels(power)} dB, amplitude {amplitude}"
+}
+
+fn describe_floor(found: Analysis) -> Text {
+  floor = found.floor else return "not measured"
+  median = format_decibels(floor.median / found.axis.bin_width())
+  mean = format_decibels(floor.mean / found.axis.bin_width())
+  "{median} dB/Hz (the median of the noise bins; their mean is {mean})"
+}
+
+fn describe_ratio(ratio: F64?) -> Text {
+  if ratio is some(value) { "{format_decibels(value)} dB" } else { "not measured" }
+}
+
 fn figures_section(found: Analysis) -> Text {
+  ratios = found.ratios
   total = found.spectrum.total_power()
+  var snr = describe_ratio(ratios.snr), thd = describe_ratio(ratios.thd)
+  if ratios.full_band_snr is some(ratio) {
+    snr += " ({format_decibels(ratio)} if the floor goes on under the other bins)"
+  }
+
+  if ratios.thd is some(ratio) { thd += ", {significant(100.0 * ratio.sqrt(), 4)}%" }
   labeled("Total", "{format_decibels(total)} dB, RMS {significant(total.sqrt())}")
     + labeled("Offset", significant(found.spectrum.mean))
+    + labeled("Main tone", describe_tone(found))
+    + labeled("Noise floor", describe_floor(found))
+    + labeled("SNR", snr)
+    + labeled("THD", thd)
+    + labeled("SINAD", describe_ratio(ratios.sinad))
+    + labeled("SFDR", describe_ratio(ratios.sfdr))
 }
 
 pub fn render(survey: Survey, found: Analysis, settings: Settings) -> Text {
-  sections = [record_section(survey, settings) + method_section(found), figures_section(found)]
-  sections.join("\n")
+  sections: List<Text> = [
+    record_section(survey, settings) + method_section(found),
+    figures_section(found),
+    tables.harmonics(found),
+    tables.other_tones(found),
+    tables.budget(found),
+  ]
+  sections.filter(section => not section.is_empty()).join("\n")
 }

@@ -16,6 +16,8 @@ pub fn Axis.format(self, hertz: F64) -> Text {
   hertz.to_fixed((2.0 - @bin_width().log10().floor()).to_int_clamped(0, 100))
 }
 
+pub fn Axis.format_bins(self, position: F64) -> Text { @format(@hertz(position)) }
+
 pub fn decibels(power: F64) -> F64 { 10.0 * power.log10() }
 
 pub fn format_decibels(power: F64) -> Text {

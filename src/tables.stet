@@ -1,0 +1,79 @@
+// The report's tables. One that would have no rows is empty text.
+import unicode { Align }
+import ./analysis { Analysis }
+import ./tones { Overtone, Share }
+import ./units { format_decibels }
+
+const max_other_tones = 10
+
+// The first column and any that have no heading are words. The rest are numbers.
+fn layout(headings: List<Text>, rows: List<List<Text>>) -> Text {
+  if rows.is_empty() { return "" }
+  alignments = List.filled_by(headings.size, i => if i == 0 { Align.left } else { Align.right })
+  unicode.format_table([headings] + rows, alignments)
+}
+
+// A share's power in decibels, relative to `reference`.
+fn level(share: Share, reference: F64 = 1.0) -> Text {
+  if share.bin_count == 0 { "-" } else { format_decibels(share.power / reference) }
+}
+
+fn percent(share: Share, total: F64) -> Text {
+  if total == 0.0 { "-" } else { (100.0 * share.power / total).to_fixed(4) }
+}
+
+fn remarks(overtone: Overtone) -> Text {
+  var words = List<Text>()
+  if overtone.harmonic.is_folded { words.push("folded") }
+  if overtone.clarity != :clear { words.push(overtone.clarity.remark) }
+  words.join(", ")
+}
+
+pub fn harmonics(found: Analysis) -> Text {
+  var rows = List<List<Text>>()
+  for overtone in found.tones.overtones {
+    rows.push([
+      "{overtone.harmonic.order}",
+      found.axis.format_bins(overtone.harmonic.position),
+      level(overtone.share),
+      level(overtone.share, found.budget.tone.power),
+      remarks(overtone),
+    ])
+  }
+
+  layout(["Harmonic", "Hz", "dB", "dBc"], rows)
+}
+
+pub fn other_tones(found: Analysis) -> Text {
+  others = found.tones.others
+  var rows = List<List<Text>>()
+  for i, peak in others.first_items(max_other_tones) {
+    rows.push([
+      "{i + 1}",
+      found.axis.format_bins(peak.position),
+      format_decibels(peak.power),
+      format_decibels(peak.power / found.budget.tone.power),
+    ])
+  }
+
+  listed = layout(["Other tone", "Hz", "dB", "dBc"], rows)
+  unlisted = others.size - rows.size
+  if unlisted == 0 { listed } else { "{listed}and {unlisted.with_noun("weaker one")}\n" }
+}
+
+pub fn budget(found: Analysis) -> Text {
+  total = Share { bin_count: found.spectrum.power.size, power: found.spectrum.total_power() }
+  parts = [
+    ("offset", found.budget.offset),
+    ("tone", found.budget.tone),
+    ("harmonics", found.budget.harmonics),
+    ("noise", found.budget.noise),
+    ("total", total),
+  ]
+  var rows = List<List<Text>>()
+  for (name, share) in parts {
+    rows.push([name, share.bin_count.with_commas(), level(share), percent(share, total.power)])
+  }
+
+  layout(["Counted as", "Bins", "dB", "% of power"], rows)
+}
