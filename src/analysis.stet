@@ -1,4 +1,5 @@
 // Takes a record through each stage, and gathers what the report needs.
+import ./caveats { Caveat }
 import ./clipping { Limits }
 import ./quality { Floor, Ratios }
 import ./record
@@ -29,6 +30,7 @@ pub data Analysis {
   budget: Budget,
   floor: Floor?,
   ratios: Ratios,
+  warnings: List<Caveat>,
 }
 
 pub fn analyze(samples: [F64], limits: Limits, settings: Settings) -> Analysis {
@@ -38,5 +40,6 @@ pub fn analyze(samples: [F64], limits: Limits, settings: Settings) -> Analysis {
   budget = tones.budget(spectrum, found.split)
   floor = quality.noise_floor(spectrum, found.split.noise)
   ratios = quality.ratios(spectrum, found, budget, floor)
-  Analysis { axis, spectrum, tones: found, budget, floor, ratios }
+  warnings = caveats.find(spectrum, found, budget)
+  Analysis { axis, spectrum, tones: found, budget, floor, ratios, warnings }
 }

@@ -126,7 +126,7 @@ test "silence has no tone and no ratios" with scenarios {
     output = run_command("-r 1 -n 64 -c 1", "0\n".repeat(64)).stdout
     expect has_row(output, "Main tone none stands out from the noise")
     expect has_row(output, "SNR not measured") and has_row(output, "total 33 -inf -")
-    expect not output.contains("NaN")
+    expect not output.contains("NaN") and not output.contains("Warning")
   })
 }
 
@@ -135,5 +135,12 @@ test "only the ten strongest other tones are listed" with scenarios {
   with_tool(() => {
     output = run_command("-r 100 -n 1024 --harmonics 1", column(signal(1024, sines))).stdout
     expect has_row(output, "10 33.0000 -23.84 -20.83") and has_row(output, "and 2 weaker ones")
+  })
+}
+
+test "a warning is part of the report" with scenarios {
+  with_tool(() => {
+    outcome = run_command("-r 1 -n 256", column(signal(1024, [Sine { cycles: 0.01 }])))
+    expect outcome.exit_code == 0 and outcome.stdout.contains("Warning      The offset's bins hide")
   })
 }

@@ -92,6 +92,7 @@ pub fn render(survey: Survey, found: Analysis, settings: Settings) -> Text {
   sections: List<Text> = [
     record_section(survey, settings) + method_section(found),
     figures_section(found),
+    found.warnings.map(caveat => labeled("Warning", caveat.message)).join(""),
     tables.harmonics(found),
     tables.other_tones(found),
     tables.budget(found),

@@ -52,9 +52,9 @@ fn Totals.add(edit self, segment: [F64]) {
   claim @count == old @count + 1
 
   var values = List.filled_by(segment.size, n => Complex { re: segment[n] * @weights[n] })
+  @weighted_sum += math.sum_of_pairs(values, @weights, (value, weight) => value.re * weight)
   @transform.apply(edit values)
   for bin in 0..@squares.size { @squares[bin] += values[bin].squared_magnitude() }
-  @weighted_sum += values[0].re
   for sample in segment { @largest_sample = max(@largest_sample, sample.abs()) }
   @count += 1
 }
@@ -69,7 +69,11 @@ fn Totals.average_power(self) -> List<F64> {
   })
 }
 
-fn Totals.average_sample(self) -> F64 { @weighted_sum / (F64(@count) * math.sum(@weights)) }
+// Samples are weighted by the window's square, as they are in the power. That way, the power less
+// the square of this mean is exactly the part that varies.
+fn Totals.average_sample(self) -> F64 {
+  @weighted_sum / (F64(@count) * math.dot(@weights, @weights))
+}
 
 pub fn estimate(samples: [F64], limits: Limits, method: Method) -> Spectrum {
   // Whatever is averaged is a whole segment, with no missing or clipped sample.

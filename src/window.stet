@@ -1,10 +1,11 @@
 // The tapers. Each is a sum of cosines, in the periodic form that suits a Fourier transform.
 import math { tau }
 
-pub table Window   | title: Str {
-  hann             | "Hann"
-  blackman_harris4 | "4-term Blackman-Harris"
-  blackman_harris7 | "7-term Blackman-Harris"
+// `leakage` is the most of a tone's power that falls outside its reach: -33, -86 and -160 dB.
+pub table Window   | title: Str               | leakage: F64 {
+  hann             | "Hann"                   | 5.1e-4
+  blackman_harris4 | "4-term Blackman-Harris" | 2.4e-9
+  blackman_harris7 | "7-term Blackman-Harris" | 1e-16
 }
 
 fn Window.coefficients(self) -> List<F64> {

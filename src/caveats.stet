@@ -1,0 +1,39 @@
+// Notices when the settings don't suit the record, so that a figure could mislead.
+import ./tones { Budget, Tones }
+import ./welch { Spectrum }
+
+pub table Caveat | message: Str {
+  slow_signal    | "The offset's bins hide a strong drift or low tone. Try a longer --segment."
+  tone_at_edge   | "The tone is too near 0 Hz or half the rate to be sure of. Try a longer --segment."
+  few_noise_bins | "Fewer than half of the bins are noise. Try a longer --segment or fewer --harmonics."
+  leakage        | "The noise may be largely the tone's own leakage through this --window."
+}
+
+// What the offset's bins hold besides a steady level is a difference of two powers. Below this part
+// of them, it may be only rounding.
+const rounding_floor = 1e-12
+
+fn hides_slow_signal(spectrum: Spectrum, budget: Budget) -> Bool {
+  varying = budget.offset.power - spectrum.mean * spectrum.mean
+  rival = if budget.tone.bin_count > 0 { budget.tone.power } else { budget.noise.power }
+  varying > rival and varying > rounding_floor * budget.offset.power
+}
+
+pub fn find(spectrum: Spectrum, found: Tones, budget: Budget) -> List<Caveat> {
+  window = spectrum.method.window
+  var caveats = List<Caveat>()
+  if hides_slow_signal(spectrum, budget) { caveats.push(:slow_signal) }
+
+  // There it overlaps the offset, or its own mirror image.
+  if found.main is some(tone)
+      and not (2 * window.reach() <= tone.top < spectrum.power.size - window.reach()) {
+    caveats.push(:tone_at_edge)
+  }
+
+  if 2 * budget.noise.bin_count < spectrum.power.size { caveats.push(:few_noise_bins) }
+
+  // A tenth of the noise would move the SNR by about half a decibel.
+  leaked = budget.tone.power * window.leakage
+  if budget.noise.bin_count > 0 and leaked > 0.1 * budget.noise.power { caveats.push(:leakage) }
+  caveats
+}

@@ -1,0 +1,40 @@
+import ./signals { Sine, signal, spectrum_of }
+import ./window { Window }
+
+fn at_bin(position: F64, amplitude: F64 = 1.0) -> Sine {
+  Sine { cycles: position / 512.0, amplitude }
+}
+
+fn caveats_of(
+  sines: [Sine],
+  window: Window = :blackman_harris7,
+  highest_order: Size = 3,
+) -> List<Caveat> {
+  spectrum = spectrum_of(signal(4096, sines, offset: 100.0, noise: 1e-3), 512, window)
+  found = tones.measure(spectrum, highest_order)
+  find(spectrum, found, tones.budget(spectrum, found.split))
+}
+
+test "a well-placed tone, or none, needs no warning" {
+  expect caveats_of([at_bin(each(14.0, 50.5, 249.0))]).is_empty()
+  expect caveats_of([]).is_empty()
+}
+
+test "a tone in the offset's bins isn't passed over in silence" {
+  expect caveats_of([at_bin(each(0.5, 2.0, 3.0, 4.0, 6.0))]).has(:slow_signal)
+  expect caveats_of([at_bin(2.0), at_bin(50.0, 0.1)]) == [:slow_signal]
+}
+
+test "a tone near either end gets a warning" {
+  expect caveats_of([at_bin(each(8.0, 13.0, 250.0, 256.0))]).has(:tone_at_edge)
+}
+
+expect caveats_of([at_bin(21.0)], highest_order: 10) == [:few_noise_bins]
+expect caveats_of([at_bin(50.5)], :hann) == [:leakage]
+
+test "a window's stated leakage is about the worst that it has" {
+  window = each(Window.all)
+  spectrum = spectrum_of(signal(2048, [at_bin(128.5)]), 512, window)
+  budget = tones.budget(spectrum, tones.measure(spectrum, 1).split)
+  expect 0.5 * window.leakage < budget.noise.power / budget.tone.power <= window.leakage
+}
