@@ -1,4 +1,5 @@
 // Takes a record through each stage, and gathers what the report needs.
+import ./bands { Band }
 import ./caveats { Caveat }
 import ./clipping { Limits }
 import ./quality { Floor, Ratios }
@@ -7,7 +8,13 @@ import ./tones { Budget, Tones }
 import ./units { Axis, Rate }
 import ./welch { Method, Spectrum }
 
-pub data Settings { rate: Rate, method: Method, clip: clipping.Rule, highest_order: Int }
+pub data Settings {
+  rate: Rate,
+  method: Method,
+  clip: clipping.Rule,
+  highest_order: Int,
+  bands: List<Band>,
+}
 
 // What the record holds, which is known even if it's then refused.
 pub data Survey { samples: Size, gaps: Int, missing: Int, limits: Limits, clipped: Int }

@@ -2,6 +2,7 @@
 import cli
 import io
 import ./analysis { Settings }
+import ./bands { Band }
 import ./clipping
 import ./record { Record }
 import ./report
@@ -24,7 +25,10 @@ data Options {
   window: Window = :blackman_harris7,  // the taper
   clip: clipping.Rule = :guess,  // where samples clip: LEVEL for ±LEVEL, LOW:HIGH, auto or none
   harmonics: Order = 10,  // the highest harmonic to measure
-} where harmonics <= segment, "--harmonics can't be above --segment"
+  bands: List<Band>,  // a band to add up, in Hz, in place of the octaves
+}
+  where harmonics <= segment, "--harmonics can't be above --segment",
+    bands.all(band => band.high <= rate / 2.0), "--band can't go above half the rate"
 
 Options is cli.Cli {
   file as "FILE",
@@ -33,12 +37,13 @@ Options is cli.Cli {
   overlap as "--overlap PERCENT",
   window as "-w --window",
   clip as "-c --clip LIMITS",
-  harmonics as "--harmonics N"
+  harmonics as "--harmonics N",
+  bands as "-b --band LOW:HIGH"
 }
 
 fn Options.settings(self) -> Settings {
   method = Method { shape: Shape.overlapping(@segment, @overlap), window: @window }
-  Settings { rate: @rate, method, clip: @clip, highest_order: @harmonics }
+  Settings { rate: @rate, method, clip: @clip, highest_order: @harmonics, bands: @bands }
 }
 
 const refused: u8 = 1

@@ -29,6 +29,8 @@ test "an option that is missing or out of range is refused" with scenarios {
     "-r 1 --harmonics 0",
     "-r 1 -n 16 --harmonics 17",
     "-r 0",
+    "-r 100 -b 10:51",
+    "-r 100 -b 20:10",
     "-r -5",
     "-r nan",
     "-r 1 -n 15",
@@ -142,5 +144,16 @@ test "a warning is part of the report" with scenarios {
   with_tool(() => {
     outcome = run_command("-r 1 -n 256", column(signal(1024, [Sine { cycles: 0.01 }])))
     expect outcome.exit_code == 0 and outcome.stdout.contains("Warning      The offset's bins hide")
+  })
+}
+
+test "bands are octaves, unless some are chosen" with scenarios {
+  input = column(signal(512, [Sine { cycles: 0.2 }, Sine { cycles: 0.3, amplitude: 0.5 }]))
+  with_tool(() => {
+    octaves = run_command("-r 256 -n 256 --harmonics 1", input).stdout
+    expect has_row(octaves, "64 to 128 65 -9.03 20.0000 -9.03")
+    chosen = run_command("-r 256 -n 256 --harmonics 1 -b 44:59 -b 1.2:1.8", input).stdout
+    expect has_row(chosen, "44 to 59 15 -3.01 80.0000 -") and not chosen.contains("64 to 128")
+    expect has_row(chosen, "1.2 to 1.8 0 - 0.0000 -")
   })
 }

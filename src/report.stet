@@ -96,6 +96,7 @@ pub fn render(survey: Survey, found: Analysis, settings: Settings) -> Text {
     tables.harmonics(found),
     tables.other_tones(found),
     tables.budget(found),
+    tables.band_powers(found, settings.bands),
   ]
   sections.filter(section => not section.is_empty()).join("\n")
 }

@@ -1,6 +1,7 @@
 // The report's tables. One that would have no rows is empty text.
 import unicode { Align }
 import ./analysis { Analysis }
+import ./bands { Band }
 import ./tones { Overtone, Share }
 import ./units { format_decibels }
 
@@ -76,4 +77,25 @@ pub fn budget(found: Analysis) -> Text {
   }
 
   layout(["Counted as", "Bins", "dB", "% of power"], rows)
+}
+
+// Lists the octaves if no band was chosen.
+pub fn band_powers(found: Analysis, chosen: [Band]) -> Text {
+  listed = if chosen.is_empty() { bands.octaves(found.axis) } else { copy chosen }
+  all_bins = List.filled_by(found.spectrum.power.size, bin => bin)
+  total = found.spectrum.total_power()
+  var rows = List<List<Text>>()
+  for band in listed {
+    share = tones.share_of(found.spectrum, band.select(found.axis, all_bins))
+    noise = tones.share_of(found.spectrum, band.select(found.axis, found.tones.split.noise))
+    rows.push([
+      "{band.low} to {band.high}",
+      share.bin_count.with_commas(),
+      level(share),
+      percent(share, total),
+      level(noise),
+    ])
+  }
+
+  layout(["Band, Hz", "Bins", "dB", "% of power", "Noise dB"], rows)
 }
