@@ -117,6 +117,8 @@ test "the report has the tones that were put in" with scenarios {
       "harmonics 30 -36.99 0.0089",
       "noise 205 -56.99 0.0001",
       "total 257 3.52 100.0000",
+      "* T 3",
+      "0 125 250 375 500 Hz",
     ] {
       expect has_row(output, row)
     }

@@ -1,6 +1,7 @@
 // Words the results.
 import ./analysis { Analysis, Settings, Survey }
 import ./clipping
+import ./plot
 import ./tables
 import ./units { format_decibels, significant }
 
@@ -97,6 +98,7 @@ pub fn render(survey: Survey, found: Analysis, settings: Settings) -> Text {
     tables.other_tones(found),
     tables.budget(found),
     tables.band_powers(found, settings.bands),
+    plot.draw(found),
   ]
   sections.filter(section => not section.is_empty()).join("\n")
 }
