@@ -105,7 +105,7 @@ test "the report has the tones that were put in" with scenarios {
   with_tool(() => {
     output = run_command("-r 1000 -n 512 --harmonics 3", input).stdout
     for row in [
-      "Offset 0.5",
+      "Offset 0.5 (it has the bins below 13.67 Hz)",
       "Main tone 210.00 Hz, 3.01 dB, amplitude 2",
       "THD -40.00 dB, 1%",
       "SINAD 39.96 dB",
@@ -128,7 +128,7 @@ test "the report has the tones that were put in" with scenarios {
 test "silence has no tone and no ratios" with scenarios {
   with_tool(() => {
     output = run_command("-r 1 -n 64 -c 1", "0\n".repeat(64)).stdout
-    expect has_row(output, "Main tone none stands out from the noise")
+    expect has_row(output, "Main tone none found")
     expect has_row(output, "SNR not measured") and has_row(output, "total 33 -inf -")
     expect not output.contains("NaN") and not output.contains("Warning")
   })

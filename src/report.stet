@@ -52,8 +52,13 @@ fn method_section(found: Analysis) -> Text {
     + labeled("Levels", "0 dB is a mean square of 1, in the samples' own unit")
 }
 
+fn describe_offset(found: Analysis) -> Text {
+  edge = found.axis.format_bins(F64(found.budget.offset.bin_count))
+  "{significant(found.spectrum.mean)} (it has the bins below {edge} Hz)"
+}
+
 fn describe_tone(found: Analysis) -> Text {
-  peak = found.tones.main else return "none stands out from the noise"
+  peak = found.tones.main else return "none found"
   power = found.budget.tone.power
   amplitude = significant((2.0 * power).sqrt())
   "{found.axis.format_bins(peak.position)} Hz, {format_decibels(power)} dB, amplitude {amplitude}"
@@ -80,7 +85,7 @@ fn figures_section(found: Analysis) -> Text {
 
   if ratios.thd is some(ratio) { thd += ", {significant(100.0 * ratio.sqrt(), 4)}%" }
   labeled("Total", "{format_decibels(total)} dB, RMS {significant(total.sqrt())}")
-    + labeled("Offset", significant(found.spectrum.mean))
+    + labeled("Offset", describe_offset(found))
     + labeled("Main tone", describe_tone(found))
     + labeled("Noise floor", describe_floor(found))
     + labeled("SNR", snr)
