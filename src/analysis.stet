@@ -1,7 +1,7 @@
 // Takes a record through each stage, and gathers what the report needs.
 import ./bands { Band }
 import ./caveats { Caveat }
-import ./clipping { Limits }
+import ./clipping { Limits, PileUp }
 import ./quality { Floor, Ratios }
 import ./record
 import ./tones { Budget, Tones }
@@ -17,7 +17,14 @@ pub data Settings {
 }
 
 // What the record holds, which is known even if it's then refused.
-pub data Survey { samples: Size, gaps: Int, missing: Int, limits: Limits, clipped: Int }
+pub data Survey {
+  samples: Size,
+  gaps: Int,
+  missing: Int,
+  limits: Limits,
+  clipped: Int,
+  suspicions: List<PileUp>,
+}
 
 pub fn survey(samples: [F64], clip: clipping.Rule) -> Survey {
   limits = clip.limits_for(samples)
@@ -27,6 +34,7 @@ pub fn survey(samples: [F64], clip: clipping.Rule) -> Survey {
     missing: record.count_missing(samples),
     limits,
     clipped: samples.count(sample => limits.clips(sample)),
+    suspicions: clip.suspicions(samples, limits),
   }
 }
 

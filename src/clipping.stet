@@ -66,3 +66,44 @@ pub fn Rule.limits_for(self, samples: [F64]) -> Limits {
     :given(limits) => limits
   }
 }
+
+// The record's highest or lowest value, and how many samples have it.
+pub data PileUp { level: F64, count: Int }
+
+// `side` is 1 for the highest value, and -1 for the lowest.
+fn pile_up(samples: [F64], side: F64) -> PileUp? {
+  var top = PileUp { level: -F64.infinity(), count: 0 }, next = copy top
+  for sample in samples {
+    if not sample.is_finite() { continue }
+    level = side * sample
+    if level > top.level {
+      next = replace(edit top, PileUp { level, count: 1 })
+    } else if level == top.level {
+      top.count += 1
+    } else if level > next.level {
+      next = PileUp { level, count: 1 }
+    } else if level == next.level {
+      next.count += 1
+    }
+  }
+
+  // A rounded sine has its top value up to about 2.5 times as often as the next one.
+  if top.count >= 3 * max(next.count, 1) {
+    PileUp { level: side * top.level, count: top.count }
+  } else {
+    none
+  }
+}
+
+// A high tone can clip for just a sample or two at a time, which leaves no flat top but piles
+// samples up on one value. So does a perfect sine that repeats exactly, which is why this is only a
+// suspicion.
+pub fn Rule.suspicions(self, samples: [F64], limits: Limits) -> List<PileUp> {
+  var found = List<PileUp>()
+  if self is not :guess { return found }
+  for (side, limit) in [(-1.0, limits.low), (1.0, limits.high)] {
+    if not limit.is_finite() and pile_up(samples, side) is some(pile) { found.push(pile) }
+  }
+
+  found
+}

@@ -31,3 +31,16 @@ test "a smooth peak, or a flat stretch between the extremes, isn't" {
 test "limits that are given replace the guess" {
   expect Rule.given(Limits {}).limits_for([3.0, 3.0, 3.0]) == Limits {}
 }
+
+test "brief clipping is suspected, unless there are limits" {
+  samples = [0.5, 0.9, 1.0, -0.7, 1.0, 0.2, F64.infinity(), 1.0, -0.8]
+  expect Rule.guess.suspicions(samples, Limits {}) == [PileUp { level: 1.0, count: 3 }]
+  expect Rule.guess.suspicions(samples.map(sample => -sample), Limits {})
+    == [PileUp { level: -1.0, count: 3 }]
+  expect Rule.guess.suspicions(samples, Limits { high: 1.0 }).is_empty()
+  expect Rule.given(Limits {}).suspicions(samples, Limits {}).is_empty()
+}
+
+test "an extreme that's about as common as the next value isn't suspected" {
+  expect Rule.guess.suspicions([4.0, 5.0, 0.0, 5.0, 4.0, 5.0], Limits {}).is_empty()
+}

@@ -159,3 +159,13 @@ test "bands are octaves, unless some are chosen" with scenarios {
     expect has_row(chosen, "1.2 to 1.8 0 - 0.0000 -")
   })
 }
+
+test "clipping that leaves no flat top gets a warning, and --clip leaves it out" with scenarios {
+  noise = signal(32, [], noise: 0.1)
+  input = column(noise[..16]) + "1\n0\n1\n0\n1\n" + column(noise[16..])
+  with_tool(() => {
+    expect run_command("-r 1 -n 16", input).stdout.contains("Warning      3 samples are exactly 1.")
+    output = run_command("-r 1 -n 16 -c 1", input).stdout
+    expect output.contains("2 averaged, covering 32 samples") and not output.contains("exactly")
+  })
+}

@@ -94,11 +94,22 @@ fn figures_section(found: Analysis) -> Text {
     + labeled("SFDR", describe_ratio(ratios.sfdr))
 }
 
+fn warnings_section(survey: Survey, found: Analysis) -> Text {
+  var text = ""
+  for pile in survey.suspicions {
+    count = sample_count(pile.count)
+    text += labeled("Warning", "{count} are exactly {pile.level}. If they're clipped, give --clip.")
+  }
+
+  for caveat in found.warnings { text += labeled("Warning", caveat.message) }
+  text
+}
+
 pub fn render(survey: Survey, found: Analysis, settings: Settings) -> Text {
   sections: List<Text> = [
     record_section(survey, settings) + method_section(found),
     figures_section(found),
-    found.warnings.map(caveat => labeled("Warning", caveat.message)).join(""),
+    warnings_section(survey, found),
     tables.harmonics(found),
     tables.other_tones(found),
     tables.budget(found),
