@@ -1,0 +1,40 @@
+#!/bin/sh
+# Runs the built program, $PROGRAM, on the example recording and on one of ten million samples.
+set -eu
+
+recording="$(dirname "$0")/../examples/recording.sh"
+
+expect_line() {
+  tr -s ' ' < out | grep -q -- "^$1" || { echo "expected '$1' in:"; cat out; exit 1; }
+}
+
+expect_tones() {
+  expect_line 'Main tone 5300.0* Hz, -9.03 dB'
+  expect_line 'Noise floor -114\.[5-7][0-9] dB/Hz'
+  expect_line 'THD .* dB, 1.049%'
+  expect_line '5 21500.0* -69.0[0-9] .* folded$'
+}
+
+# The clean stretches have 20,000, 19,900, 27,995, 19,900 and 7,995 samples.
+sh "$recording" > short
+"$PROGRAM" --rate 48000 short > out
+expect_line 'Gaps 2, with 200 samples missing'
+expect_line 'Clipped 10 samples'
+expect_line 'Segments 38 averaged'
+expect_tones
+
+"$PROGRAM" --rate 48000 --segment 4800 --overlap 75 --clip 1 short > out
+expect_line 'Segments 62 averaged'
+expect_tones
+
+# Each further second adds stretches of 27,995 and 19,900 samples, which hold 20 segments.
+sh "$recording" 21 > long
+for _ in 1 2 3 4 5 6 7 8 9 10; do cat long; done | "$PROGRAM" --rate 48000 > out
+expect_line 'Record 10,080,000 samples'
+expect_line 'Segments 4,198 averaged'
+expect_tones
+
+code=0
+head -n 4095 short | "$PROGRAM" --rate 48000 > out 2>&1 || code=$?
+[ "$code" = 1 ] || { echo "a short record exited with $code"; exit 1; }
+expect_line 'psa: the record is shorter than one segment'
