@@ -5,7 +5,8 @@
   line, `nan` or `NA`. A recorder that leaves lines out, or fills a dropout with zeros, isn't noticed.
 - **What is a clipped sample?** One at or beyond the limits that `--clip` gives. Without that option,
   the record's highest or lowest value is taken as a limit if three samples in a row have it. That
-  guess errs toward leaving data out, but it can't see clipping that never lasts three samples.
+  guess errs toward leaving data out, and takes a square wave for clipping. Clipping that never lasts
+  three samples only gets a warning, and only if three or more samples pile up on one value.
 - **Do other tones count as "tone" or as "noise"?** Only the main tone counts as tone. The others are
   listed, but their bins count as noise, as in the usual definition of SNR.
 
@@ -18,3 +19,22 @@
 5. A harmonic above half the sampling rate is looked for where it folds back to.
 6. The powers are true: a sine of amplitude A reads A²/2, whatever the window or segment length.
 7. A line that can't be read is never skipped or taken for a number.
+
+## Other rules
+- Segments start afresh right after each missing or clipped sample. The overlap is rounded down to
+  whole samples. A comment isn't a gap, and a blank line is one even at the end of the file.
+- The offset isn't subtracted. It has the lowest 2, 4 or 7 bins, by the window, and no tone is looked
+  for there.
+- A tone is a peak that stands above the median of the 48 bins on each side of it: by 20 dB in one
+  segment, falling to 3 dB in a hundred. The main tone is the one with the most power.
+- With no tone there are no harmonics or ratios, and the run still succeeds.
+- A tone's width is fixed by the window, so what a wandering tone spreads further counts as noise.
+- A bin that several things reach goes to the offset, then the tone, then the nearest harmonic, and
+  in a tie the lower one. The harmonic's row says if it was overlapped or hidden.
+- A harmonic's bins count toward THD even if they hold only noise.
+- Only the ten strongest other tones are listed. The rest are counted.
+- A band has the bins from its low edge to just below its high edge, and the last bin if it ends at
+  half the rate. A band that goes higher is refused.
+- `--harmonics` can't be above `--segment`, and `--rate` is from 1e-30 to 1e30.
+- The largest sample that's averaged has to be 0, or from 1e-100 to 1e100 in size, so that it can be
+  squared. Otherwise the record is refused.
