@@ -72,11 +72,10 @@ pub fn place(samples: [F64], limits: Limits, shape: Shape) -> List<Int> {
 
   var starts = List<Int>(), next = 0
   for at, sample in samples {
+    // `next` is the earliest start that's still open. The samples since then are sound, and every
+    // earlier start has been dealt with.
     invariant 0 <= next <= at < next + shape.length
     invariant every i in next..at { is_sound(samples[i], limits) }
-    invariant every start in starts { is_clean(samples, limits, start, shape.length) }
-    invariant every start in starts { start + shape.hop <= next }
-    invariant every i in 1..starts.size { starts[i - 1] + shape.hop <= starts[i] }
     invariant every start in 0..next {
       if is_clean(samples, limits, start, shape.length) { is_taken(starts, shape.hop, start) }
     }

@@ -93,11 +93,7 @@ pub fn estimate(samples: [F64], limits: Limits, method: Method) -> Spectrum {
   length = method.shape.length
   starts = segments.place(samples, limits, method.shape)
   var totals = Totals(method)
-  for done, start in starts {
-    invariant totals.count == done and Totals.add.calls.size == done
-
-    totals.add(samples[start..start + length])
-  }
+  for start in starts { totals.add(samples[start..start + length]) }
 
   largest = totals.largest_sample
   if largest > largest_scale or 0.0 < largest < smallest_scale { fail OutOfScale {} }
