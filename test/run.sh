@@ -38,3 +38,10 @@ code=0
 head -n 4095 short | "$PROGRAM" --rate 48000 > out 2>&1 || code=$?
 [ "$code" = 1 ] || { echo "a short record exited with $code"; exit 1; }
 expect_line 'psa: the record is shorter than one segment'
+
+if [ -w /dev/full ]; then
+  code=0
+  "$PROGRAM" --rate 48000 short > /dev/full 2> out || code=$?
+  [ "$code" = 3 ] || { echo "a full disk exited with $code"; exit 1; }
+  expect_line 'psa: the output is incomplete'
+fi
