@@ -49,6 +49,16 @@ pub data Analysis {
 }
 
 pub fn analyze(samples: [F64], limits: Limits, settings: Settings) -> Analysis {
+  // The four shares that are reported have no bin in common, and leave none out.
+  claim if succeeds {
+    every bin: Int {
+      result.budget.times_counted(bin) == if 0 <= bin < result.spectrum.power.size { 1 } else { 0 }
+    }
+  }
+
+  // So the numbers of bins that are printed beside them add up.
+  claim if succeeds { result.budget.bin_count() == result.spectrum.power.size }
+
   spectrum = welch.estimate(samples, limits, settings.method)
   axis = Axis { rate: settings.rate, length: spectrum.length() }
   found = tones.measure(spectrum, settings.highest_order)

@@ -52,7 +52,7 @@ pub type Split {
   pub readonly noise: List<Int> = [],
 }
 
-spec fn times_in(bins: [Int], bin: Int) -> Int { bins.count(each => each == bin) }
+pub spec fn times_in(bins: [Int], bin: Int) -> Int { bins.count(each => each == bin) }
 
 pub spec fn Split.times_counted(self, bin: Int) -> Int {
   times_in(@offset, bin)
@@ -61,11 +61,17 @@ pub spec fn Split.times_counted(self, bin: Int) -> Int {
     + times_in(@noise, bin)
 }
 
+pub spec fn Split.size(self) -> Int {
+  @offset.size + @tone.size + @harmonics.sum(bins => bins.size) + @noise.size
+}
+
 pub fn split(layout: Layout) -> Split {
   // Each bin counts exactly once, and nothing else counts at all.
   claim every bin: Int {
     result.times_counted(bin) == if 0 <= bin < layout.bin_count { 1 } else { 0 }
   }
+
+  claim result.size() == layout.bin_count
 
   // No bin of the offset, the tone or a harmonic passes for noise.
   claim every bin in result.noise {

@@ -63,7 +63,7 @@ pub fn other_tones(found: Analysis) -> Text {
 }
 
 pub fn budget(found: Analysis) -> Text {
-  total = Share { bin_count: found.spectrum.power.size, power: found.spectrum.total_power() }
+  total = tones.share_of(found.spectrum, found.spectrum.all_bins())
   parts = [
     ("offset", found.budget.offset),
     ("tone", found.budget.tone),
@@ -82,7 +82,7 @@ pub fn budget(found: Analysis) -> Text {
 // Lists the octaves if no band was chosen.
 pub fn band_powers(found: Analysis, chosen: [Band]) -> Text {
   listed = if chosen.is_empty() { bands.octaves(found.axis) } else { copy chosen }
-  all_bins = List.filled_by(found.spectrum.power.size, bin => bin)
+  all_bins = found.spectrum.all_bins()
   total = found.spectrum.total_power()
   var rows = List<List<Text>>()
   for band in listed {

@@ -5,11 +5,25 @@ import ./harmonics { Harmonic }
 import ./peaks { Peak }
 import ./welch { Spectrum }
 
-// Some bins, and the power in them.
-pub data Share { bin_count: Int, power: F64 }
+// Some bins, and the power in them. Only `share_of` makes one, so `members` are the very bins that
+// were added up.
+pub type Share {
+  pub readonly members: ProofOnly<List<Int>>,
+  pub readonly bin_count: Int,
+  pub readonly power: F64,
+}
+  claim @bin_count == @members.size
+
+fn power_in(spectrum: Spectrum, members: [Int]) -> F64 {
+  math.sum_of(members, bin => spectrum.power[bin])
+}
 
 pub fn share_of(spectrum: Spectrum, members: [Int]) -> Share {
-  Share { bin_count: members.size, power: math.sum_of(members, bin => spectrum.power[bin]) }
+  claim result.members == members
+  claim identical(result.power, power_in(spectrum, members))
+
+  power = power_in(spectrum, members)
+  Share { members: proof_only(members), bin_count: members.size, power }
 }
 
 // How far a harmonic's level can be trusted.
@@ -57,7 +71,11 @@ fn clarity(spectrum: Spectrum, found: [Peak], harmonic: Harmonic, own: [Int]) ->
 }
 
 pub fn measure(spectrum: Spectrum, highest_order: Size) -> Tones {
-  claim every bin in 0..spectrum.power.size { result.split.times_counted(bin) == 1 }
+  claim every bin: Int {
+    result.split.times_counted(bin) == if 0 <= bin < spectrum.power.size { 1 } else { 0 }
+  }
+
+  claim result.split.size() == spectrum.power.size
 
   bare = Layout { bin_count: spectrum.power.size, reach: spectrum.method.window.reach() }
   found = peaks.find(spectrum)
@@ -87,10 +105,40 @@ pub fn measure(spectrum: Spectrum, highest_order: Size) -> Tones {
   Tones { main: tone, runner_up: found.get(1), overtones, others, split }
 }
 
-// Where the power goes. The four shares have no bin in common, and leave none out.
+// Where the power goes.
 pub data Budget { offset: Share, tone: Share, harmonics: Share, noise: Share }
 
+pub spec fn Budget.times_counted(self, bin: Int) -> Int {
+  bins.times_in(@offset.members, bin)
+    + bins.times_in(@tone.members, bin)
+    + bins.times_in(@harmonics.members, bin)
+    + bins.times_in(@noise.members, bin)
+}
+
+pub spec fn Budget.bin_count(self) -> Int {
+  @offset.bin_count + @tone.bin_count + @harmonics.bin_count + @noise.bin_count
+}
+
+// Joining the harmonics' lists of bins keeps each bin as often as it was there.
+proof fn joining_keeps_bins(lists: [List<Int>]) {
+  claim lists.flat_map(members => members).size == lists.sum(members => members.size)
+  claim every bin: Int {
+    bins.times_in(lists.flat_map(members => members), bin)
+      == lists.sum(members => bins.times_in(members, bin))
+  }
+
+  if lists.size > 0 { joining_keeps_bins(lists[..lists.size - 1]) }
+}
+
 pub fn budget(spectrum: Spectrum, split: Split) -> Budget {
+  // No bin is lost or repeated on the way from the split, and no two shares change places.
+  claim every bin: Int { result.times_counted(bin) == split.times_counted(bin) }
+  claim result.bin_count() == split.size()
+  claim result.offset.members == split.offset
+  claim result.tone.members == split.tone
+  claim result.noise.members == split.noise
+
+  proof joining_keeps_bins(split.harmonics)
   Budget {
     offset: share_of(spectrum, split.offset),
     tone: share_of(spectrum, split.tone),

@@ -107,4 +107,5 @@ pub fn estimate(samples: [F64], limits: Limits, method: Method) -> Spectrum {
 }
 
 pub fn Spectrum.length(self) -> Size { @method.shape.length }
+pub fn Spectrum.all_bins(self) -> List<Int> { List.filled_by(@power.size, bin => bin) }
 pub fn Spectrum.total_power(self) -> F64 { math.sum(@power) }
