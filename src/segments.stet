@@ -10,6 +10,9 @@ pub type Percent = Int where 0 <= it <= 99, "must be from 0 to 99"
 pub fn Shape.overlapping(length: Int, overlap: Percent) -> Shape {
   require length >= 1
 
+  claim result.length == length
+  claim 0 <= length * overlap - 100 * (length - result.hop) < 100
+
   Shape { length, hop: length - Int(i128(length) * i128(overlap) / 100) }
 }
 

@@ -50,6 +50,9 @@ fn Totals.new(method: Method) -> Totals {
 
 fn Totals.add(edit self, segment: [F64]) {
   claim @count == old @count + 1
+  claim if is_out_of_scale(@largest_sample) {
+    is_out_of_scale(old @largest_sample) or any sample in segment { is_out_of_scale(sample) }
+  }
 
   var values = List.filled_by(segment.size, n => Complex { re: segment[n] * @weights[n] })
   @weighted_sum += math.sum_of_pairs(values, @weights, (value, weight) => value.re * weight)
@@ -75,11 +78,21 @@ fn Totals.average_sample(self) -> F64 {
   @weighted_sum / (F64(@count) * math.dot(@weights, @weights))
 }
 
+pub spec fn is_out_of_scale(sample: F64) -> Bool {
+  sample.abs() > 1e100 or 0.0 < sample.abs() < 1e-100
+}
+
 pub fn estimate(samples: [F64], limits: Limits, method: Method) -> Spectrum {
   // Whatever is averaged is a whole segment, with no missing or clipped sample.
   claim before Totals.add(_, segment) {
     segment.size == method.shape.length
       and every sample in segment { segments.is_sound(sample, limits) }
+  }
+
+  // The segments that were placed are averaged in turn, so none stands in for another.
+  claim before Totals.add(_, segment) {
+    start = segments.place(samples, limits, method.shape)[Totals.add.calls.size]
+    identical(segment, samples[start..start + method.shape.length])
   }
 
   // The stated count is the number that were averaged, which is all that were placed.
@@ -88,7 +101,24 @@ pub fn estimate(samples: [F64], limits: Limits, method: Method) -> Spectrum {
     result.segment_count == segments.place(samples, limits, method.shape).size
   }
 
+  claim if succeeds {
+    result.method == method and result.power.size == method.shape.length / 2 + 1
+  }
+
+  // A record is refused if it's too short, and otherwise only if no segment fits or a sample is
+  // too large or too small to square.
   claim if samples.size < method.shape.length { fails }
+  claim if fails segments.Refusal(_) {
+    every start in 0..samples.size {
+      not segments.is_clean(samples, limits, start, method.shape.length)
+    }
+  }
+
+  claim if fails OutOfScale(_) {
+    any sample in samples {
+      segments.is_sound(sample, limits) and is_out_of_scale(sample)
+    }
+  }
 
   length = method.shape.length
   starts = segments.place(samples, limits, method.shape)

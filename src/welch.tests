@@ -53,6 +53,75 @@ test "the spectrum is the plain average of the clean segments" {
   for bin, power in spectrum.power { expect is_within(power, expected[bin], 1e-13) }
 }
 
+// Tries each start in turn, and takes it if the segment is clean and a hop past the last one.
+fn plain_starts(samples: [F64], shape: Shape) -> List<Int> {
+  var starts = List<Int>()
+  for start in 0..=samples.size - shape.length {
+    is_due = starts.all(earlier => earlier + shape.hop <= start)
+    if is_due and samples[start..start + shape.length].all(sample => -9.0 < sample < 9.0) {
+      starts.push(start)
+    }
+  }
+
+  starts
+}
+
+table Flaw | sample: F64 {
+  missing  | F64.nan()
+  high     | 9.0
+  low      | -9.0
+  infinite | F64.infinity()
+}
+
+type Length = Size where 16 <= it <= 24
+type Place = Size where it < 56
+type Flaws = List<(Place, Flaw)> where it.size <= 8
+
+fn expect_plain_average(length: Length, overlap: segments.Percent, flaws: Flaws) {
+  var samples = signal(56, [], offset: 0.5, noise: 1.0)
+  for (at, flaw) in flaws { samples[at] = flaw.sample }
+  method = Method { shape: Shape.overlapping(length, overlap), window: :hann }
+  limits = Limits { low: -9.0, high: 9.0 }
+  starts = plain_starts(samples, method.shape)
+  if starts.is_empty() {
+    expect estimate(samples, limits, method) fails segments.Refusal(:no_clean_stretch(_))
+    return
+  }
+
+  var expected = List.filled(length / 2 + 1, 0.0), covered = Set<Int>(), mean = 0.0
+  for start in starts {
+    segment = samples[start..start + length]
+    for n, sample in segment {
+      expected[min(n, length - n)] += plain_periodogram(segment, n) / F64(starts.size)
+      squared_weight = (tau / 2.0 * F64(n) / F64(length)).sin().powi(4)
+      mean += sample * squared_weight / (F64(starts.size * length) * 3.0 / 8.0)
+      _ = covered.add(start + n)
+    }
+  }
+
+  spectrum = estimate(samples, limits, method)
+  expect spectrum.segment_count == starts.size and spectrum.covered_samples == covered.size
+  expect is_within(spectrum.mean, mean, 1e-13)
+  for bin, power in expected { expect is_within(spectrum.power[bin], power, 1e-13) }
+}
+
+test "any record's spectrum is the plain average of its clean segments" (
+  length: Length,
+  overlap: segments.Percent,
+  flaws: Flaws,
+) {
+  expect_plain_average(length, overlap, flaws)
+}
+
+test "a stretch between flaws is just long enough, or one sample short" {
+  flaw = each(Flaw.all)
+  expect_plain_average(each(19, 20), 50, [(17, flaw), (37, flaw)])
+}
+
+test "a sample that no segment has can't put the record out of scale" {
+  expect spectrum_of(signal(16, [], offset: 1.0) + [1e200], 16).segment_count == 1
+}
+
 test "samples that can't be squared are refused" {
   expect spectrum_of(signal(16, [], offset: each(1e200, -1e-200)), 16) fails OutOfScale {}
   offset = each(0.0, 1e100, -1e-100)
