@@ -28,9 +28,12 @@
 - A tone is a peak that stands above the median of the 48 bins on each side of it: by 20 dB in one
   segment, falling to 3 dB in a hundred. The main tone is the one with the most power.
 - With no tone there are no harmonics or ratios, and the run still succeeds.
-- A tone's width is fixed by the window, so what a wandering tone spreads further counts as noise.
-- A bin that several things reach goes to the offset, then the tone, then the nearest harmonic, and
-  in a tie the lower one. The harmonic's row says if it was overlapped or hidden.
+- A tone has the 2, 4 or 7 bins on each side of its top, by the window, so what a wandering tone
+  spreads further counts as noise. But close peaks share: a bin that's nearer to another peak's top is
+  that peak's, whether it's a harmonic or another tone, and one midway goes to the lower frequency.
+- A bin that several things reach goes to the offset, then the main tone if it's still the tone's
+  after that sharing, then the nearest harmonic, and in a tie the lower order. A harmonic with no peak
+  takes nothing from the tone. The harmonic's row says if it was overlapped or hidden.
 - A harmonic's bins count toward THD even if they hold only noise.
 - Only the ten strongest other tones are listed. The rest are counted.
 - A band has the bins from its low edge to just below its high edge, and the last bin if it ends at

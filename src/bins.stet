@@ -18,7 +18,7 @@ spec fn is_near_harmonic(layout: Layout, bin: Int) -> Bool {
 }
 
 // The harmonic at `index` reaches the bin, no other is nearer, and no lower one is as near.
-pub spec fn is_nearest_harmonic(centers: [Size], reach: Int, index: Int, bin: Int) -> Bool {
+pub spec fn is_nearest_harmonic(centers: [Int], reach: Int, index: Int, bin: Int) -> Bool {
   0 <= index < centers.size
     and (centers[index] - bin).abs() <= reach
     and (every center in centers { (centers[index] - bin).abs() <= (center - bin).abs() })

@@ -12,6 +12,9 @@ fn fold(position: F64, length: Size) -> F64 {
 
 // Lists the harmonics from the second to `highest_order`, for a tone at `fundamental` bins.
 pub fn locate(fundamental: F64, length: Size, highest_order: Size) -> List<Harmonic> {
+  claim result.size == max(highest_order - 1, 0)
+  claim every i, harmonic in result { harmonic.order == i + 2 and harmonic.bin <= length / 2 }
+
   var harmonics = List<Harmonic>()
   for order in 2..=highest_order {
     unfolded = F64(order) * fundamental

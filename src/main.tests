@@ -186,6 +186,23 @@ test "the window that's chosen is the one that's used" with scenarios {
   })
 }
 
+test "a tone shares its bins with a peak that's close by, and not with a mere place"
+    with scenarios {
+  // The second harmonic folds back to 342 Hz, which is 13 bins from the tone.
+  tone = Sine { cycles: 0.329 }
+  options = "-r 1000 -n 1000 --harmonics 2"
+  with_tool(() => {
+    input = column(signal(1000, [tone, Sine { cycles: 0.658, amplitude: 0.1 }]))
+    with_peak = run_command(options, input).stdout
+    expect has_row(with_peak, "tone 14 -3.01 99.0099")
+    expect has_row(with_peak, "harmonics 14 -23.01 0.9901")
+    expect has_row(with_peak, "2 342.00 -23.01 -20.00 folded, overlaps something else")
+
+    without = run_command(options, column(signal(1000, [tone]))).stdout
+    expect has_row(without, "tone 15 -3.01 100.0000")
+  })
+}
+
 test "the overlap that's chosen is the one that's used" with scenarios {
   (percent, shared_samples, count) = each((0, 0, 3), (30, 19, 4), (75, 48, 9), (99, 63, 137))
   with_tool(() => {

@@ -47,6 +47,14 @@ fn background(power: [F64], bin: Int, reach: Size) -> F64? {
 }
 
 fn find_summits(spectrum: Spectrum) -> List<Summit> {
+  claim every summit in result {
+    spectrum.method.window.reach() <= summit.bin < spectrum.power.size
+  }
+
+  claim every i in 0..result.size {
+    every j in 0..i { result[j].bin < result[i].bin }
+  }
+
   power = spectrum.power
   reach = spectrum.method.window.reach()
   prominence = needed_prominence(spectrum)
@@ -75,8 +83,38 @@ fn center(power: [F64], summit: Summit, first: Int, end: Int) -> F64 {
   F64(summit.bin) + moment / mass
 }
 
+// The peak at `top` is nearer to the bin than the one at `rival`, or as near and no higher up.
+spec fn is_nearer(top: Int, rival: Int, bin: Int) -> Bool {
+  (top - bin).abs() < (rival - bin).abs()
+    or ((top - bin).abs() == (rival - bin).abs() and top <= rival)
+}
+
+// A peak has the bins that the window spreads it over, apart from the offset's and any that are
+// nearer to another of `peaks`.
+pub spec fn is_own_bin(spectrum: Spectrum, peaks: [Peak], top: Int, bin: Int) -> Bool {
+  reach = spectrum.method.window.reach()
+  reach <= bin < spectrum.power.size
+    and (top - bin).abs() <= reach
+    and every rival in peaks { is_nearer(top, rival.top, bin) }
+}
+
 // Returns the peaks, strongest first. Two that are close split the bins between them.
 pub fn find(spectrum: Spectrum) -> List<Peak> {
+  claim every peak in result {
+    every bin: Int {
+      (peak.first <= bin < peak.end) == is_own_bin(spectrum, result, peak.top, bin)
+    }
+  }
+
+  // No peak loses its own top, and no bin's power is in two peaks.
+  claim every peak in result { peak.first <= peak.top < peak.end }
+  claim every i, peak in result {
+    every other in result[..i] { other.end <= peak.first or peak.end <= other.first }
+  }
+
+  // None is stronger than the first.
+  claim every peak in result { not (peak.power > result[0].power) }
+
   power = spectrum.power
   reach = spectrum.method.window.reach()
   summits = find_summits(spectrum)

@@ -26,6 +26,30 @@ test "close tones share no bin" {
   expect is_within(peaks[0].power, 0.5, 1e-4) and is_within(peaks[1].power, 0.125, 1e-4)
 }
 
+// A spectrum of one segment of 512 samples, whose bins are 1 apart from these.
+fn flat_except(heights: [(Int, F64)]) -> Spectrum {
+  var spectrum = spectrum_of(signal(512, []), 512)
+  spectrum.power = List.filled(257, 1.0)
+  for (bin, height) in heights { spectrum.power[bin] = height }
+  spectrum
+}
+
+fn widths(tops: [Int]) -> List<(Int, Int)> {
+  find(flat_except(tops.map(top => (top, 1e6 - F64(top))))).map(peak => (peak.first, peak.end))
+}
+
+test "a peak has the window's width, less the bins that are nearer to another" {
+  expect widths([100, 115]) == [(93, 108), (108, 123)]
+  expect widths([100, 113]) == [(93, 107), (107, 121)]
+  expect widths([100, 109, 118]) == [(93, 105), (105, 114), (114, 126)]
+  expect widths([9, 254]) == [(7, 17), (247, 257)]
+}
+
+test "a bin midway between two peaks goes to the lower frequency, even if that's weaker" {
+  peaks = find(flat_except([(100, 1e3), (114, 1e6)]))
+  expect peaks.map(peak => (peak.first, peak.end)) == [(108, 122), (93, 108)]
+}
+
 test "a large offset doesn't hide a low tone" {
   peaks = find(spectrum_of(signal(1024, [at_bin(11.0)], offset: 2048.0), 512))
   expect peaks.map(peak => peak.top) == [11]

@@ -77,6 +77,44 @@ pub fn measure(spectrum: Spectrum, highest_order: Size) -> Tones {
 
   claim result.split.size() == spectrum.power.size
 
+  // The main tone is the strongest peak. It has all of that peak's bins, whatever harmonic is
+  // there.
+  claim identical(result.main, peaks.find(spectrum).first())
+  claim every bin in 0..spectrum.power.size {
+    result.split.tone.has(bin)
+      == (result.main is some(tone)
+        and peaks.is_own_bin(spectrum, peaks.find(spectrum), tone.top, bin))
+  }
+
+  claim every bin in 0..spectrum.power.size {
+    result.split.offset.has(bin) == (bin < spectrum.method.window.reach())
+  }
+
+  // Each harmonic is measured where it was located, in the bins that are left around that place.
+  claim if result.main is some(tone) {
+    identical(
+      result.overtones.map(overtone => overtone.harmonic),
+      harmonics.locate(tone.position, spectrum.length(), highest_order),
+    )
+  } else {
+    result.overtones.size == 0
+  }
+
+  claim result.overtones.size == result.split.harmonics.size
+  claim every index, overtone in result.overtones {
+    overtone.share.members == result.split.harmonics[index]
+  }
+
+  claim every index, overtone in result.overtones {
+    centers = result.overtones.map(each => each.harmonic.bin)
+    every bin in 0..spectrum.power.size {
+      overtone.share.members.has(bin)
+        == (not result.split.offset.has(bin)
+          and not result.split.tone.has(bin)
+          and bins.is_nearest_harmonic(centers, spectrum.method.window.reach(), index, bin))
+    }
+  }
+
   bare = Layout { bin_count: spectrum.power.size, reach: spectrum.method.window.reach() }
   found = peaks.find(spectrum)
   tone = found.first() else return Tones {
