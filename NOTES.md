@@ -9,6 +9,9 @@
   three samples only gets a warning, and only if three or more samples pile up on one value.
 - **Do other tones count as "tone" or as "noise"?** Only the main tone counts as tone. The others are
   listed, but their bins count as noise, as in the usual definition of SNR.
+- **What if the settings can't show a tone?** Rule 6 can't be met for a sine that overlaps the
+  offset's bins or its own mirror image at half the rate, or in a segment that one tone fills. The run
+  still succeeds, and the report has a warning. It could be refused instead.
 
 ## Rules that must always hold
 1. No segment that is averaged spans a gap or includes a clipped sample.
@@ -27,6 +30,8 @@
   for there.
 - A tone is a peak that stands above the median of the 48 bins on each side of it: by 20 dB in one
   segment, falling to 3 dB in a hundred. The main tone is the one with the most power.
+- One tone can fill a segment of up to 43 samples, or 25 with `blackman-harris4`, and then it has
+  nothing to stand above and counts as noise. So any segment that short gets a warning.
 - With no tone there are no harmonics or ratios, and the run still succeeds.
 - A tone has the 2, 4 or 7 bins on each side of its top, by the window, so what a wandering tone
   spreads further counts as noise. But close peaks share: a bin that's nearer to another peak's top is

@@ -4,6 +4,7 @@ import ./welch { Spectrum }
 
 pub table Caveat | message: Str {
   slow_signal    | "The offset's bins hide a strong drift or low tone. Try a longer --segment."
+  short_segment  | "The segment is too short for this --window to show a tone. Try a longer --segment."
   tone_at_edge   | "The tone is too near 0 Hz or half the rate to be sure of. Try a longer --segment."
   few_noise_bins | "Fewer than half of the bins are noise. Try a longer --segment or fewer --harmonics."
   leakage        | "The noise may be largely the tone's own leakage through this --window."
@@ -23,6 +24,10 @@ pub fn find(spectrum: Spectrum, found: Tones, budget: Budget) -> List<Caveat> {
   window = spectrum.method.window
   var caveats = List<Caveat>()
   if hides_slow_signal(spectrum, budget) { caveats.push(:slow_signal) }
+
+  // A tone could fill every bin above the offset's, and so have no background to stand out from.
+  tone_width = 2 * window.reach() + 1
+  if spectrum.power.size - window.reach() <= tone_width { caveats.push(:short_segment) }
 
   // There it overlaps the offset, or its own mirror image.
   if found.main is some(tone)

@@ -1,4 +1,4 @@
-import ./signals { Sine, signal, spectrum_of }
+import ./signals { Sine, is_within, signal, spectrum_of }
 import ./window { Window }
 
 fn at_bin(position: F64, amplitude: F64 = 1.0) -> Sine {
@@ -37,4 +37,31 @@ test "a window's stated leakage is about the worst that it has" {
   spectrum = spectrum_of(signal(2048, [at_bin(128.5)]), 512, window)
   budget = tones.budget(spectrum, tones.measure(spectrum, 1).split)
   expect 0.5 * window.leakage < budget.noise.power / budget.tone.power <= window.leakage
+}
+
+// Whether a sine of amplitude 1 reads 1/2 at its own frequency, or the report says not to trust it.
+fn is_true_or_warned(position: F64, length: Size, window: Window) -> Bool {
+  spectrum =
+    spectrum_of(signal(2 * length, [Sine { cycles: position / F64(length) }]), length, window)
+  found = tones.measure(spectrum, 1)
+  budget = tones.budget(spectrum, found.split)
+  if find(spectrum, found, budget).any(caveat => caveat != :leakage) { return true }
+  found.main is some(tone)
+    and is_within(tone.position, position, 0.01)
+    and is_within(budget.tone.power, 0.5, 1e-3)
+}
+
+test "a segment is too short if one tone could fill it" {
+  (window, longest) = each((Window.blackman_harris4, 25), (Window.blackman_harris7, 43))
+  length = each(longest, longest + 1)
+  spectrum = spectrum_of(signal(length, []), length, window)
+  found = tones.measure(spectrum, 1)
+  expect find(spectrum, found, tones.budget(spectrum, found.split)).has(:short_segment)
+    == (length == longest)
+}
+
+test "a lone sine is never misread in silence, however short the segment" {
+  window = each(Window.all)
+  length = each(16..=64)
+  for step in 1..=3 * length / 2 { expect is_true_or_warned(F64(step) / 3.0, length, window) }
 }
