@@ -51,12 +51,36 @@ const unreadable: u8 = 2
 const output_lost: u8 = 3
 
 fn read_record(file: cli.FileOrDash?) -> Record {
+  // No line that was refused is passed over.
+  claim if succeeds { Record.add_line never failed }
+
   var recording = Record {}
   io.reader_or_stdin(file?.path()).each_line(line => recording.add_line(line))
   recording
 }
 
+// A spectrum is only ever taken of the record that was read, by the method and limits that were
+// asked for.
+claim before welch.estimate(samples, limits, method) {
+  any cli.read<Options>(_, _, _, _, _) returned options {
+    method.window == options.window
+      and method.shape == Shape.overlapping(options.segment, options.overlap)
+      and identical(limits, options.clip.limits_for(samples))
+  }
+}
+
+claim before welch.estimate(samples, _, _) {
+  any read_record returned recording { identical(samples, recording.samples) }
+}
+
+// A record that's refused gets no report.
+claim before io.write_stdout(_) { welch.estimate returned _ }
+
 fn main() -> u8 {
+  claim if record.Record.add_line failed _ or welch.estimate failed _ { result == 1 }
+  claim if io.write_stdout failed _ { result == 3 }
+  claim if result == 0 { io.write_stdout returned _ }
+
   options = cli.read<Options>("psa") catch e { return cli.report(e) }
   recording = read_record(options.file) catch e {
     return match e {

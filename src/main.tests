@@ -17,6 +17,18 @@ test "a line that isn't a sample is refused" with scenarios {
   })
 }
 
+test "every line is read, whatever ends it, and a blank one at the end is a gap" with scenarios {
+  input = "\u{feff}" + noise_column(16).replace("\n", "\r\n") + "# pause\n0.25"
+  with_tool(() => {
+    unended = run_command("-r 1 -n 16", input).stdout
+    expect has_row(unended, "Record 17 samples at 1 Hz, 17 s") and has_row(unended, "Gaps none")
+    expect has_row(
+      run_command("-r 1 -n 16", input + "\n\n").stdout,
+      "Gaps 1, with 1 sample missing",
+    )
+  })
+}
+
 test "a file that can't be read is reported" with scenarios {
   with_tool(() => {
     expect run_command("-r 1 x")

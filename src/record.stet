@@ -20,10 +20,30 @@ fn parse_sample(word: [u8]) -> F64? {
   word.to_inf_or_nan()
 }
 
+spec fn is_readable(word: [u8]) -> Bool {
+  word.size == 0
+    or word.starts_with("#")
+    or word.equals_no_case_ascii("na")
+    or word.to_float() is not none
+    or word.to_inf_or_nan() is not none
+}
+
 pub fn Record.add_line(edit self, line: [u8]) {
   // Only a comment is passed over. Any other line takes a sample's place, or is refused.
   claim if succeeds {
     @samples.size == old @samples.size + if line.trim().starts_with("#") { 0 } else { 1 }
+  }
+
+  // A line is refused exactly when it can't be read, and the earlier samples stay as they were.
+  claim succeeds == is_readable(line.trim())
+  claim @samples.size >= old @samples.size
+  claim identical(@samples[..old @samples.size], old @samples)
+
+  // A number is taken at its value, and a blank line is a gap.
+  claim if @samples.size > old @samples.size {
+    added = @samples[old @samples.size]
+    (if line.trim().to_float() is some(number) { identical(added, number) })
+      and (if line.trim().size == 0 { added.is_nan() })
   }
 
   @line_count += 1

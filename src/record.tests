@@ -22,6 +22,20 @@ test "anything else is refused, with its line number" {
   expect read_samples("# top\n1\n{line}\n2") fails BadLine { number: 3, .. }
 }
 
+test "any number reads back as it was written" (sample: F64) {
+  read_back = read_samples("{sample}")
+  expect read_back == [sample] or (sample.is_nan() and read_back[0].is_nan())
+}
+
+test "a number with something stuck to it isn't taken for a number" {
+  line = each("1_0", "0x10", "1e", "1 # volts", "1\r2", "1\u{0}", "nan(1)", "N/A", "1,000", "--1")
+  expect read_samples(line) fails BadLine { number: 1, .. }
+}
+
+test "only the start of a long line is quoted" {
+  expect read_samples("x".repeat(41)) fails BadLine { start, .. } and start == "x".repeat(40)
+}
+
 test "missing samples in a row are one gap" {
   samples = read_samples("nan\n1\nnan\n\nnan\n2\n3\nnan")
   expect count_missing(samples) == 5 and count_gaps(samples) == 3
