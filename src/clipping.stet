@@ -36,9 +36,21 @@ pub Rule is FromText {
 // Two equal samples can lie on either side of a smooth peak, so it takes three to call it flat.
 const flat_top_samples = 3
 
+spec fn is_flat_from(samples: [F64], start: Int, level: F64) -> Bool {
+  samples[start] == level and samples[start + 1] == level and samples[start + 2] == level
+}
+
 fn is_flat_at(samples: [F64], level: F64) -> Bool {
+  claim result == any start in 0..samples.size - 2 { is_flat_from(samples, start, level) }
+
   var in_a_row = 0
-  for sample in samples {
+  for at, sample in samples {
+    invariant 0 <= in_a_row <= min(at, 2)
+    invariant every i in at - in_a_row..at { samples[i] == level }
+    invariant in_a_row == at or samples[at - in_a_row - 1] != level
+    invariant every start in 0..at - 2 { not is_flat_from(samples, start, level) }
+
+    prove if in_a_row == 2 and sample == level { is_flat_from(samples, at - 2, level) }
     in_a_row = if sample == level { in_a_row + 1 } else { 0 }
     if in_a_row == flat_top_samples { return true }
   }
@@ -46,9 +58,44 @@ fn is_flat_at(samples: [F64], level: F64) -> Bool {
   false
 }
 
+// Three samples in a row have this level, and no finite sample is above it.
+spec fn is_flat_top(samples: [F64], level: F64) -> Bool {
+  level.is_finite()
+    and (every sample in samples {
+      if sample.is_finite() { sample <= level }
+    })
+    and any start in 0..samples.size - 2 { is_flat_from(samples, start, level) }
+}
+
+spec fn is_flat_bottom(samples: [F64], level: F64) -> Bool {
+  level.is_finite()
+    and (every sample in samples {
+      if sample.is_finite() { sample >= level }
+    })
+    and any start in 0..samples.size - 2 { is_flat_from(samples, start, level) }
+}
+
 fn guess_limits(samples: [F64]) -> Limits {
+  // No flat top or bottom is missed.
+  claim every sample in samples {
+    if is_flat_top(samples, sample) or is_flat_bottom(samples, sample) { result.clips(sample) }
+  }
+
+  // Nothing else is taken for a limit.
+  claim result.high == F64.infinity() or is_flat_top(samples, result.high)
+  claim result.low == -F64.infinity() or is_flat_bottom(samples, result.low)
+
   var lowest = F64.infinity(), highest = -F64.infinity()
-  for sample in samples {
+  for at, sample in samples {
+    invariant every earlier in samples[..at] {
+      if earlier.is_finite() { lowest <= earlier <= highest }
+    }
+
+    invariant lowest == F64.infinity()
+      or (lowest.is_finite() and any i in 0..at { samples[i] == lowest })
+    invariant highest == -F64.infinity()
+      or (highest.is_finite() and any i in 0..at { samples[i] == highest })
+
     if not sample.is_finite() { continue }
     if sample < lowest { lowest = sample }
     if sample > highest { highest = sample }
@@ -61,6 +108,8 @@ fn guess_limits(samples: [F64]) -> Limits {
 }
 
 pub fn Rule.limits_for(self, samples: [F64]) -> Limits {
+  claim identical(result, if self is :given(limits) { limits } else { guess_limits(samples) })
+
   match self {
     :guess => guess_limits(samples)
     :given(limits) => limits
