@@ -1,4 +1,4 @@
-import ./signals { Sine, is_within, signal, spectrum_of }
+import ./signals { Sine, flat_except, is_within, signal, spectrum_of }
 import ./window { Window }
 
 fn at_bin(position: F64, amplitude: F64 = 1.0) -> Sine {
@@ -24,14 +24,6 @@ test "close tones share no bin" {
   peaks = find(spectrum_of(signal(4096, [at_bin(12.0, 0.5), at_bin(22.0)]), 512))
   expect peaks.size == 2 and peaks[1].end <= peaks[0].first
   expect is_within(peaks[0].power, 0.5, 1e-4) and is_within(peaks[1].power, 0.125, 1e-4)
-}
-
-// A spectrum of one segment of 512 samples, whose bins are 1 apart from these.
-fn flat_except(heights: [(Int, F64)]) -> Spectrum {
-  var spectrum = spectrum_of(signal(512, []), 512)
-  spectrum.power = List.filled(257, 1.0)
-  for (bin, height) in heights { spectrum.power[bin] = height }
-  spectrum
 }
 
 fn widths(tops: [Int]) -> List<(Int, Int)> {
@@ -71,4 +63,45 @@ test "averaging brings a weak tone out of the noise" {
   samples = signal(60_000, [at_bin(100.0, 0.25)], noise: 1.0)
   expect find(spectrum_of(samples[..512], 512)).is_empty()
   expect find(spectrum_of(samples, 512)).map(peak => peak.position.round()) == [100.0]
+}
+
+fn tops(spectrum: Spectrum) -> List<Int> { find(spectrum).map(peak => peak.top) }
+
+test "a tone has to stand out by 20 dB in one segment, falling to 3 dB in a hundred" {
+  (segments, needed) = each((1, 100.0), (11, 10.0), (99, 2.0), (1000, 2.0))
+  var spectrum = flat_except([(100, needed), (200, 1.001 * needed)])
+  spectrum.covered_samples = 512 * segments
+  expect tops(spectrum) == [200]
+}
+
+test "the background is the higher median of the 48 bins on each side, past the peak's own" {
+  // A shelf of 24 bins is half of one side's, so it raises that median. One of 23 doesn't.
+  side = each(-1, 1)
+  (nearest, farthest, is_raised) =
+    each((8, 31, true), (7, 30, false), (32, 55, true), (33, 56, false))
+  var spectrum = flat_except([(128, 200.0)])
+  for distance in nearest..=farthest { spectrum.power[128 + side * distance] = 50.0 }
+  expect tops(spectrum).is_empty() == is_raised
+}
+
+test "near an end of the spectrum, the two sides are pooled" {
+  (top, is_pooled) = each((61, true), (62, false), (201, false), (202, true))
+  var spectrum = flat_except([(top, 200.0)])
+  side = if top < 128 { -1 } else { 1 }
+  for distance in 8..38 { spectrum.power[top + side * distance] = 50.0 }
+  expect tops(spectrum).has(top) == is_pooled
+}
+
+test "equal tops within a window's reach are one peak" {
+  expect tops(flat_except([(100, 1e3), (each(101, 107), 1e3)])) == [100]
+  expect tops(flat_except([(100, 1e3), (108, 1e3)])) == [100, 108]
+  expect tops(flat_except([(6, 1e3), (7, 1e3)])).is_empty()
+}
+
+test "the background doesn't pull a peak's position" {
+  expect find(flat_except([(100, 301.0), (101, 101.0)]))[0].position == 100.25
+}
+
+test "a peak that could be rounding beside a huge offset isn't a tone" {
+  expect tops(flat_except([(0, 1e27), (100, 900.0), (200, 1100.0)])) == [200]
 }

@@ -22,6 +22,14 @@ pub fn spectrum_of(samples: [F64], length: Size, window: Window = :blackman_harr
   welch.estimate(samples, Limits {}, Method { shape: Shape.overlapping(length, 50), window })
 }
 
+// A spectrum of one segment of 512 samples, whose bins are 1 apart from these.
+pub fn flat_except(heights: [(Int, F64)]) -> Spectrum {
+  var spectrum = spectrum_of(signal(512, []), 512)
+  spectrum.power = List.filled(257, 1.0)
+  for (bin, height) in heights { spectrum.power[bin] = height }
+  spectrum
+}
+
 pub fn is_within(actual: F64, expected: F64, tolerance: F64) -> Bool {
   (actual - expected).abs() <= tolerance
 }

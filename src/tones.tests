@@ -1,4 +1,4 @@
-import ./signals { Sine, is_within, signal, spectrum_of }
+import ./signals { Sine, flat_except, is_within, signal, spectrum_of }
 import ./window { Window }
 
 fn at_bin(position: F64, amplitude: F64 = 1.0) -> Sine {
@@ -52,4 +52,24 @@ test "the four shares add up to the whole spectrum" (length: Length, part: u8, t
   shares = [parts.offset, parts.tone, parts.harmonics, parts.noise]
   expect shares.sum(share => share.bin_count) == length / 2 + 1
   expect is_within(math.sum_of(shares, share => share.power), spectrum.total_power(), 1e-12)
+}
+
+// The tone is at bin 50, so its second harmonic has the bins from 93 to 107.
+fn second_harmonic(heights: [(Int, F64)]) -> Tones {
+  measure(flat_except([(50, 1e9)] + heights), 2)
+}
+
+test "a peak within two bins of a harmonic's place is that harmonic" {
+  near = second_harmonic([(each(98, 102), 1e3)])
+  expect clarities(near) == [:clear] and near.others.is_empty()
+  further = second_harmonic([(each(97, 103), 1e3)])
+  expect clarities(further) == [:crowded] and further.others.size == 1
+}
+
+test "a harmonic is crowded once another tone gives it a tenth of its power" {
+  // Of the harmonic's bins, the other tone's peak has just the last, or just the first.
+  (other, edge) = each((113, 107), (86, 93))
+  (height, expected) = each((105.0, Clarity.clear), (120.0, Clarity.crowded))
+  heights = [(100, 1e3), (other, 1e3), (edge, height)]
+  expect clarities(second_harmonic(heights)) == [expected]
 }

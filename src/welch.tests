@@ -95,7 +95,7 @@ fn expect_plain_average(length: Length, overlap: segments.Percent, flaws: Flaws)
       expected[min(n, length - n)] += plain_periodogram(segment, n) / F64(starts.size)
       squared_weight = (tau / 2.0 * F64(n) / F64(length)).sin().powi(4)
       mean += sample * squared_weight / (F64(starts.size * length) * 3.0 / 8.0)
-      _ = covered.add(start + n)
+      covered.add(start + n)
     }
   }
 
