@@ -1,8 +1,13 @@
-import ./signals { Sine, is_within, signal, spectrum_of }
+import ./signals { Sine, flat_except, is_within, signal, spectrum_of }
 import ./window { Window }
 
 fn at_bin(position: F64, amplitude: F64 = 1.0) -> Sine {
   Sine { cycles: position / 512.0, amplitude }
+}
+
+fn caveats_in(spectrum: Spectrum, highest_order: Size = 1) -> List<Caveat> {
+  found = tones.measure(spectrum, highest_order)
+  find(spectrum, found, tones.budget(spectrum, found.split))
 }
 
 fn caveats_of(
@@ -11,8 +16,7 @@ fn caveats_of(
   highest_order: Size = 3,
 ) -> List<Caveat> {
   spectrum = spectrum_of(signal(4096, sines, offset: 100.0, noise: 1e-3), 512, window)
-  found = tones.measure(spectrum, highest_order)
-  find(spectrum, found, tones.budget(spectrum, found.split))
+  caveats_in(spectrum, highest_order)
 }
 
 test "a well-placed tone, or none, needs no warning" {
@@ -54,14 +58,26 @@ fn is_true_or_warned(position: F64, length: Size, window: Window) -> Bool {
 test "a segment is too short if one tone could fill it" {
   (window, longest) = each((Window.blackman_harris4, 25), (Window.blackman_harris7, 43))
   length = each(longest, longest + 1)
-  spectrum = spectrum_of(signal(length, []), length, window)
-  found = tones.measure(spectrum, 1)
-  expect find(spectrum, found, tones.budget(spectrum, found.split)).has(:short_segment)
-    == (length == longest)
+  caveats = caveats_in(spectrum_of(signal(length, []), length, window))
+  expect caveats.has(:short_segment) == (length == longest)
 }
 
 test "a lone sine is never misread in silence, however short the segment" {
   window = each(Window.all)
   length = each(16..=64)
   for step in 1..=3 * length / 2 { expect is_true_or_warned(F64(step) / 3.0, length, window) }
+}
+
+test "leakage is a worry once it could be a tenth of the noise" {
+  // There are 235 noise bins of 1, and this window leaks 1e-16.
+  expect caveats_in(flat_except([(50, 2.3e17)])).is_empty()
+  expect caveats_in(flat_except([(50, 2.4e17)])) == [:leakage]
+  expect caveats_in(flat_except([(15, 1e30)]), 200) == [:few_noise_bins]
+}
+
+test "what varies in the offset's bins is a worry only if it's more than rounding" {
+  (varying, is_warned) = each((1e5, false), (1e7, true))
+  var spectrum = flat_except([(0, 1e18), (1, varying)])
+  spectrum.mean = 1e9
+  expect caveats_in(spectrum).has(:slow_signal) == is_warned
 }

@@ -6,6 +6,11 @@ test "the limits are a level, a range or a word" {
   expect Rule.read(each("0", "-1", "5:0")) is none
 }
 
+test "a rule is written as it's read" {
+  text = each("auto", "none", "-1.5:4095")
+  expect Rule.read(text).map(rule => "{rule}") == text
+}
+
 test "a sample that reaches a limit is clipped" {
   limits = Limits { low: -1.0, high: 2.0 }
   expect limits.clips(each(-1.0, -7.0, 2.0, 2.5))
@@ -39,6 +44,11 @@ test "brief clipping is suspected, unless there are limits" {
     == [PileUp { level: -1.0, count: 3 }]
   expect Rule.guess.suspicions(samples, Limits { high: 1.0 }).is_empty()
   expect Rule.given(Limits {}).suspicions(samples, Limits {}).is_empty()
+}
+
+test "a pile-up is reported at its own level" {
+  expect Rule.guess.suspicions([4.0, -8.0, 4.0, -8.0, 4.0, -8.0, 0.0], Limits {})
+    == [PileUp { level: -8.0, count: 3 }, PileUp { level: 4.0, count: 3 }]
 }
 
 test "an extreme that's about as common as the next value isn't suspected" {

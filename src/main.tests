@@ -56,6 +56,13 @@ test "an option that is missing or out of range is refused" with scenarios {
   })
 }
 
+test "an option at the end of its range is accepted" with scenarios {
+  arguments = each("-r 1 --harmonics 16", "-r 100 -b 0:50", "-r 1e-30", "-r 1e30", "-r 1 -c auto")
+  with_tool(() => {
+    expect run_command("-n 16 {arguments}", noise_column(16)).exit_code == 0
+  })
+}
+
 test "a record shorter than one segment is refused" with scenarios {
   with_tool(() => {
     expect run_command("-r 1 -n 16", noise_column(15)) == CommandResult {

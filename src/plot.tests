@@ -1,3 +1,9 @@
+import ./analysis { Settings }
+import ./clipping { Limits }
+import ./segments { Shape }
+import ./signals { Sine, signal }
+import ./welch { Method }
+
 test "a narrow tone keeps its height, in just one column" {
   var power = List.filled(2049, 1.0)
   power[1000] = 50.0
@@ -18,4 +24,22 @@ test "bars reach the nearest row" {
 test "any range of levels fits the plot" {
   expect bars([1.0, each(1.0, -15.0, -16.0, -160.0, -900.0, -F64.infinity())]).lines().size
     <= max_rows
+}
+
+// The marks under the plot of a tone at this many cycles, with these of its harmonics.
+fn marks_of(cycles: F64, orders: [Int]) -> List<Text> {
+  sines = orders.map(order => Sine { cycles: F64(order) * cycles, amplitude: 1.0 / F64(order) })
+  method = Method { shape: Shape.overlapping(4096, 0), window: :hann }
+  settings = Settings { rate: 1.0, method, clip: :guess, highest_order: 10, bands: [] }
+  found = analysis.analyze(signal(4096, sines, noise: 1e-3), Limits {}, settings)
+  marks(found).words().map(word => "{word}")
+}
+
+test "a harmonic with a peak is marked by its order, or by h past 9" {
+  expect marks_of(0.03125, [1, 2, 9, 10]) == ["T", "2", "9", "h"]
+}
+
+test "of two harmonics in one column, the lower is marked" {
+  // The third folds back to 10 bins from the second.
+  expect marks_of(0.2005, [1, 2, 3]) == ["T", "2"]
 }

@@ -1,8 +1,11 @@
-import ./signals { Sine, is_within, signal, spectrum_of }
+import ./signals { Sine, flat_except, is_within, signal, spectrum_of }
 import ./units { decibels }
 
 fn ratios_of(samples: [F64], length: Size, highest_order: Size) -> Ratios {
-  spectrum = spectrum_of(samples, length)
+  ratios_in(spectrum_of(samples, length), highest_order)
+}
+
+fn ratios_in(spectrum: Spectrum, highest_order: Size) -> Ratios {
   found = tones.measure(spectrum, highest_order)
   floor = noise_floor(spectrum, found.split.noise)
   ratios(spectrum, found, tones.budget(spectrum, found.split), floor)
@@ -52,4 +55,14 @@ test "a ratio with nothing to measure is left out" {
 
   no_noise_bins = ratios_of(signal(1024, [tone]), 256, 200)
   expect no_noise_bins.snr is none and no_noise_bins.sinad is none and no_noise_bins.thd is not none
+}
+
+test "with no other peak, the spur is a tone's width of noise around its highest bin" {
+  // The tone and the noise each have 14 bins of 1 around their tops.
+  expect ratios_in(flat_except([(50, 9986.0), (150, 36.0)]), 2).sfdr == 10_000.0 / 50.0
+}
+
+test "a peak that's split between a harmonic and the noise is one spur" {
+  spectrum = flat_except([(50, 99_986.0), (107, 1000.0), (108, 987.0)])
+  expect ratios_in(spectrum, 2).sfdr == 100_000.0 / 2000.0
 }

@@ -17,6 +17,13 @@ fn expect_sound_report(samples: [F64], length: Length, window: Window, highest_o
     return
   }
 
+  // In decibels a NaN would be written as "inf", so the text alone can't show one.
+  ratios = found.ratios
+  for ratio in [ratios.snr, ratios.full_band_snr, ratios.thd, ratios.sinad, ratios.sfdr] {
+    expect (ratio else 0.0) >= 0.0
+  }
+
+  expect found.spectrum.power.all(power => power >= 0.0 and power.is_finite())
   text = render(survey, found, settings).lower_ascii()
   expect not text.contains("nan") and not text.contains("infinity")
 }
