@@ -30,3 +30,5 @@ test "every short length agrees with the definition" { expect_plain_result(each(
 test "long transforms keep their precision" {
   expect_plain_result(each(1000, 4095, 4096, 4097, 10007), 397)
 }
+
+test "a power of two takes the faster way" { expect Transform(each(16, 4096)) is :radix2(_) }

@@ -151,6 +151,7 @@ test "silence has no tone and no ratios" with scenarios {
     expect has_row(output, "Main tone none found")
     expect has_row(output, "SNR not measured") and has_row(output, "total 33 -inf -")
     expect not output.contains("NaN") and not output.contains("Warning")
+    expect not output.contains("dBc")  // A table with no rows has no heading.
   })
 }
 
