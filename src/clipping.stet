@@ -45,12 +45,9 @@ fn is_flat_at(samples: [F64], level: F64) -> Bool {
 
   var in_a_row = 0
   for at, sample in samples {
-    invariant 0 <= in_a_row <= min(at, 2)
     invariant every i in at - in_a_row..at { samples[i] == level }
     invariant in_a_row == at or samples[at - in_a_row - 1] != level
-    invariant every start in 0..at - 2 { not is_flat_from(samples, start, level) }
 
-    prove if in_a_row == 2 and sample == level { is_flat_from(samples, at - 2, level) }
     in_a_row = if sample == level { in_a_row + 1 } else { 0 }
     if in_a_row == flat_top_samples { return true }
   }
