@@ -59,6 +59,15 @@ pub fn analyze(samples: [F64], limits: Limits, settings: Settings) -> Analysis {
   // So the numbers of bins that are printed beside them add up.
   claim if succeeds { result.budget.bin_count() == result.spectrum.power.size }
 
+  // Those shares are the ones that were measured, in the spectrum that was averaged.
+  claim if succeeds {
+    (any welch.estimate returned averaged { identical(result.spectrum, averaged) })
+      and identical(result.tones, tones.measure(result.spectrum, settings.highest_order))
+      and identical(result.budget, tones.budget(result.spectrum, result.tones.split))
+  }
+
+  claim if fails { welch.estimate failed _ }
+
   spectrum = welch.estimate(samples, limits, settings.method)
   axis = Axis { rate: settings.rate, length: spectrum.length() }
   found = tones.measure(spectrum, settings.highest_order)

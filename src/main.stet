@@ -77,9 +77,11 @@ claim before welch.estimate(samples, _, _) {
 claim before io.write_stdout(_) { welch.estimate returned _ }
 
 fn main() -> u8 {
+  // A refused record exits with 1, and any other gets a report. Only a written one exits with 0.
   claim if record.Record.add_line failed _ or welch.estimate failed _ { result == 1 }
+  claim after welch.estimate returned _ { io.write_stdout called }
   claim if io.write_stdout failed _ { result == 3 }
-  claim if result == 0 { io.write_stdout returned _ }
+  claim (result == 0) == (io.write_stdout returned _)
 
   options = cli.read<Options>("psa") catch e { return cli.report(e) }
   recording = read_record(options.file) catch e {

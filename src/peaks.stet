@@ -120,12 +120,34 @@ pub fn find(spectrum: Spectrum) -> List<Peak> {
   summits = find_summits(spectrum)
   var peaks = List<Peak>()
   for i, summit in summits {
+    // Each peak so far is at its summit, and ends where a neighbor becomes nearer. Saying so here
+    // keeps the proof quick.
+    invariant peaks.size == i
+    invariant every j, peak in peaks {
+      peak.top == summits[j].bin
+        and peak.first == max(
+          max(reach, peak.top - reach),
+          if j == 0 { 0 } else { (summits[j - 1].bin + peak.top) / 2 + 1 },
+        )
+        and peak.end == min(
+          min(power.size, peak.top + reach + 1),
+          if j + 1 == summits.size { power.size } else { (peak.top + summits[j + 1].bin) / 2 + 1 },
+        )
+    }
+
     top = summit.bin
     var first = max(reach, top - reach), end = min(power.size, top + reach + 1)
     if summits.get(i - 1) is some(before) { first = max(first, (before.bin + top) / 2 + 1) }
     if summits.get(i + 1) is some(after) { end = min(end, (top + after.bin) / 2 + 1) }
     position = center(power, summit, first, end)
     peaks.push(Peak { top, first, end, position, power: math.sum(power[first..end]) })
+  }
+
+  // The rule holds while the peaks are in order of frequency, and sorting doesn't change it.
+  prove every peak in peaks {
+    every bin: Int {
+      (peak.first <= bin < peak.end) == is_own_bin(spectrum, peaks, peak.top, bin)
+    }
   }
 
   peaks.sort_by(peak => -peak.power)

@@ -26,7 +26,15 @@ fn Window.coefficients(self) -> List<F64> {
 
 // How many bins a tone spreads to each side. The main lobe of n cosines ends n bins from its
 // center.
-pub fn Window.reach(self) -> Size { @coefficients().size }
+pub fn Window.reach(self) -> Size {
+  claim result == match self {
+    :hann => 2
+    :blackman_harris4 => 4
+    :blackman_harris7 => 7
+  }
+
+  @coefficients().size
+}
 
 pub fn Window.weights(self, length: Size) -> List<F64> {
   coefficients = @coefficients()
