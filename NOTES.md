@@ -6,7 +6,8 @@
 - **What is a clipped sample?** One at or beyond the limits that `--clip` gives. Without that option,
   the record's highest or lowest value is taken as a limit if three samples in a row have it. That
   guess errs toward leaving data out, and takes a square wave for clipping. Clipping that never lasts
-  three samples only gets a warning, and only if three or more samples pile up on one value.
+  three samples only gets a warning, and only if the highest or lowest value is at least three times
+  as common as the next one.
 - **Do other tones count as "tone" or as "noise"?** Only the main tone counts as tone. The others are
   listed, but their bins count as noise, as in the usual definition of SNR.
 - **What if the settings can't show a tone?** Rule 6 can't be met for a sine that overlaps the
@@ -29,7 +30,8 @@
 - The offset isn't subtracted. It has the lowest 2, 4 or 7 bins, by the window, and no tone is looked
   for there.
 - A tone is a peak that stands above the median of the 48 bins on each side of it: by 20 dB in one
-  segment, falling to 3 dB in a hundred. The main tone is the one with the most power.
+  segment, falling to 3 dB in a hundred. Near an end of the spectrum the two sides are pooled. The
+  main tone is the one with the most power.
 - One tone can fill a segment of up to 43 samples, or 25 with `blackman-harris4`, and then it has
   nothing to stand above and counts as noise. So any segment that short gets a warning.
 - With no tone there are no harmonics or ratios, and the run still succeeds.
