@@ -87,7 +87,9 @@ fn ruler(axis: Axis) -> Text {
 pub fn draw(found: Analysis) -> Text {
   powers = column_powers(found.spectrum.power, found.axis.length)
   if powers.all(power => power == 0.0) { return "" }
-  levels = powers.map(power => decibels(power / found.axis.bin_width()))
+
+  // Dividing a tiny power by the bin's width could round it to 0, and leave no level to draw.
+  levels = powers.map(power => decibels(power) - decibels(found.axis.bin_width()))
   "dB/Hz, the highest bin in each column (T main tone, 2-9 and h harmonics, * other)\n"
     + bars(levels)
     + marks(found)

@@ -49,3 +49,11 @@ test "a tone of any frequency and size is reported" (
   sine = Sine { cycles: F64(part) / 510.0, amplitude: each(1e-99, 1.0, 1e99) }
   expect_sound_report(signal(2 * length, [sine]), length, window, highest_order)
 }
+
+test "a record whose one large sample is tapered away is still reported" {
+  // The Hann window gives its first sample no weight, so the power is barely above 0.
+  var samples = List.filled(120, 0.0)
+  samples[0] = -1.0
+  samples[118] = each(-7.253774964685857e-159, 1e-140, 1e-150, 1e-160)
+  expect_sound_report(samples, 60, :hann, 1)
+}
