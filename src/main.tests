@@ -305,3 +305,15 @@ test "the whole report is as it was" with scenarios {
     expect run_command(worked_options, worked_column()) == CommandResult { stdout: worked_report }
   })
 }
+
+test "hum in the offset's bins gets a warning, beside a stronger tone or a large offset"
+    with scenarios {
+  tone = Sine { cycles: 1000.0 / 48000.0 }
+  samples = each(
+    signal(8192, [tone, Sine { cycles: 50.0 / 48000.0, amplitude: 0.1 }], noise: 1e-5),
+    signal(8192, [Sine { cycles: 20.0 / 48000.0, amplitude: 10.0 }], offset: 8388608.0, noise: 0.1),
+  )
+  with_tool(() => {
+    expect run_command("-r 48000", column(samples)).stdout.contains("The offset's bins hide")
+  })
+}
