@@ -1,5 +1,7 @@
+import random
 import ./signals { Sine, flat_except, is_within, signal, spectrum_of }
 import ./window { Window }
+import ./peaks
 
 fn at_bin(position: F64, amplitude: F64 = 1.0) -> Sine {
   Sine { cycles: position / 512.0, amplitude }
@@ -80,4 +82,46 @@ test "what varies in the offset's bins is a worry only if it's more than roundin
   var spectrum = flat_except([(0, 1e18), (1, varying)])
   spectrum.mean = 1e9
   expect caveats_in(spectrum).has(:slow_signal) == is_warned
+}
+
+// Whether the sine is the main tone or another tone, at its own frequency and power, or the report
+// says not to trust the settings.
+fn is_listed_or_warned(sine: Sine, spectrum: Spectrum) -> Bool {
+  if caveats_in(spectrum).any(caveat => caveat != :leakage) { return true }
+  peaks.find(spectrum).any(peak => {
+    is_within(peak.position, sine.cycles * F64(spectrum.length()), 0.05)
+      and is_within(peak.power / (sine.amplitude * sine.amplitude / 2.0), 1.0, 0.02)
+  })
+}
+
+type Decibels = Int where -60 <= it <= 20
+type Decades = Int where 0 <= it <= 8
+
+test "a low sine is never lost in silence, whatever tone and offset are beside it" (
+  part: u8,
+  level: Decibels,
+  phase: u8,
+  decades: Decades,
+  has_tone: Bool,
+  window: Window,
+) {
+  position = 0.25 + F64(part) / 255.0 * F64(2 * window.reach())
+  low = Sine { ..at_bin(position, 10.0.pow(F64(level) / 20.0)), phase: F64(phase) }
+  tone = at_bin(128.0, if has_tone { 1.0 } else { 0.0 })
+  samples = signal(2048, [low, tone], offset: 10.0.powi(decades) - 1.0, noise: 1e-6)
+  expect is_listed_or_warned(low, spectrum_of(samples, 512, window))
+}
+
+type Segments = Int where 1 <= it <= 120
+
+test "a steady offset in white noise isn't taken for a low tone" (
+  seed: u64,
+  segments: Segments,
+  decades: Decades,
+  window: Window,
+) {
+  var rng = random.new(seed)
+  samples = signal(256 * segments, [Sine { cycles: 0.25 }], offset: 10.0.powi(decades) - 1.0)
+    .map(sample => sample + 1e-3 * rng.normal())
+  expect not caveats_in(spectrum_of(samples, 256, window)).has(:slow_signal)
 }

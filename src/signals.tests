@@ -7,13 +7,13 @@ import ./welch { Method, Spectrum }
 import ./window { Window }
 
 // `cycles` is per sample, so it's the frequency divided by the rate.
-pub data Sine { cycles: F64, amplitude: F64 = 1.0 }
+pub data Sine { cycles: F64, amplitude: F64 = 1.0, phase: F64 = 1.0 }
 
 // `noise` is the RMS level of white noise.
 pub fn signal(size: Size, sines: [Sine], offset: F64 = 0.0, noise: F64 = 0.0) -> List<F64> {
   var rng = random.new(1)
   List.filled_by(size, n => {
-    tones = math.sum_of(sines, sine => sine.amplitude * (tau * sine.cycles * F64(n) + 1.0).sin())
+    tones = math.sum_of(sines, sine => sine.amplitude * (tau * sine.cycles * F64(n) + sine.phase).sin())
     offset + tones + noise * rng.normal()
   })
 }
