@@ -28,7 +28,8 @@
 - Segments start afresh right after each missing or clipped sample. The overlap is rounded down to
   whole samples. A comment isn't a gap, and a blank line is one even at the end of the file.
 - The offset isn't subtracted. It has the lowest 2, 4 or 7 bins, by the window, and no tone is looked
-  for there.
+  for there. If what varies in those bins outweighs the main tone, or stands above the lowest 48 noise
+  bins as a tone would, there's a warning. Drift and steep 1/f noise get it too.
 - A tone is a peak that stands above the median of the 48 bins on each side of it: by 20 dB in one
   segment, falling to 3 dB in a hundred. Near an end of the spectrum the two sides are pooled. The
   main tone is the one with the most power.

@@ -1,29 +1,27 @@
 // Notices when the settings don't suit the record, so that a figure could mislead.
+import ./peaks
 import ./tones { Budget, Tones }
 import ./welch { Spectrum }
 
 pub table Caveat | message: Str {
-  slow_signal    | "The offset's bins hide a strong drift or low tone. Try a longer --segment."
+  slow_signal    | "The offset's bins hide a drift or a low tone. Try a longer --segment."
   short_segment  | "The segment is too short for this --window to show a tone. Try a longer --segment."
   tone_at_edge   | "The tone is too near 0 Hz or half the rate to be sure of. Try a longer --segment."
   few_noise_bins | "Fewer than half of the bins are noise. Try a longer --segment or fewer --harmonics."
   leakage        | "The noise may be largely the tone's own leakage through this --window."
 }
 
-// What the offset's bins hold besides a steady level is a difference of two powers. Below this part
-// of them, it may be only rounding.
-const rounding_floor = 1e-12
-
-fn hides_slow_signal(spectrum: Spectrum, budget: Budget) -> Bool {
-  varying = budget.offset.power - spectrum.mean * spectrum.mean
+// Even a weak low tone matters, since the SNR and the SFDR leave it out.
+fn hides_slow_signal(spectrum: Spectrum, found: Tones, budget: Budget) -> Bool {
+  if spectrum.slow_power <= peaks.rounding_floor * spectrum.total_power() { return false }
   rival = if budget.tone.bin_count > 0 { budget.tone.power } else { budget.noise.power }
-  varying > rival and varying > rounding_floor * budget.offset.power
+  spectrum.slow_power > rival or peaks.has_peak_in_offset(spectrum, found.split.noise)
 }
 
 pub fn find(spectrum: Spectrum, found: Tones, budget: Budget) -> List<Caveat> {
   window = spectrum.method.window
   var caveats = List<Caveat>()
-  if hides_slow_signal(spectrum, budget) { caveats.push(:slow_signal) }
+  if hides_slow_signal(spectrum, found, budget) { caveats.push(:slow_signal) }
 
   // A tone could fill every bin above the offset's, and so have no background to stand out from.
   tone_width = 2 * window.reach() + 1

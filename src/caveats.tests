@@ -79,9 +79,18 @@ test "leakage is a worry once it could be a tenth of the noise" {
 
 test "what varies in the offset's bins is a worry only if it's more than rounding" {
   (varying, is_warned) = each((1e5, false), (1e7, true))
-  var spectrum = flat_except([(0, 1e18), (1, varying)])
-  spectrum.mean = 1e9
+  var spectrum = flat_except([(0, 1e30), (1, varying)])
+  spectrum.slow_power = varying
   expect caveats_in(spectrum).has(:slow_signal) == is_warned
+}
+
+test "what varies in the offset's bins is a worry once it stands out, or outweighs the tone" {
+  // In one segment, the offset's 7 bins have to be 100 times the noise. The tone has 14 bins of 1.
+  (top, threshold) = each((1e6, 700.0), (186.0, 200.0))
+  excess = each(0.0, 0.1)
+  var spectrum = flat_except([(50, top)])
+  spectrum.slow_power = threshold + excess
+  expect caveats_in(spectrum).has(:slow_signal) == (excess > 0.0)
 }
 
 // Whether the sine is the main tone or another tone, at its own frequency and power, or the report

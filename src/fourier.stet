@@ -5,7 +5,7 @@ pub data Complex { re: F64 = 0.0, im: F64 = 0.0 }
 
 fn Complex.at_angle(angle: F64) -> Complex { Complex { re: angle.cos(), im: angle.sin() } }
 fn Complex.plus(self, z: Complex) -> Complex { Complex { re: @re + z.re, im: @im + z.im } }
-fn Complex.minus(self, z: Complex) -> Complex { Complex { re: @re - z.re, im: @im - z.im } }
+pub fn Complex.minus(self, z: Complex) -> Complex { Complex { re: @re - z.re, im: @im - z.im } }
 fn Complex.scaled(self, by: F64) -> Complex { Complex { re: @re * by, im: @im * by } }
 fn Complex.conjugate(self) -> Complex { Complex { re: @re, im: -@im } }
 pub fn Complex.squared_magnitude(self) -> F64 { @re * @re + @im * @im }

@@ -11,7 +11,7 @@ type Summit { bin: Int, background: F64 }
 const neighborhood = 48
 
 // Below this part of the total power, a peak may be no more than rounding in the arithmetic.
-const rounding_floor = 1e-24
+pub const rounding_floor = 1e-24
 
 pub fn median(values: [F64]) -> F64? {
   sorted = values.sorted_by(value => value)
@@ -68,6 +68,14 @@ fn find_summits(spectrum: Spectrum) -> List<Summit> {
   }
 
   summits
+}
+
+// Whether what varies in the offset's bins stands out from the nearest noise, as a tone would.
+pub fn has_peak_in_offset(spectrum: Spectrum, noise_bins: [Int]) -> Bool {
+  nearest = noise_bins.first_items(neighborhood).map(bin => spectrum.power[bin])
+  level = median(nearest) else return false
+  height = spectrum.slow_power / F64(spectrum.method.window.reach())
+  height > needed_prominence(spectrum) * level
 }
 
 // The center of mass of the power above the background. For these windows, that's a sine's

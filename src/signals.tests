@@ -13,7 +13,8 @@ pub data Sine { cycles: F64, amplitude: F64 = 1.0, phase: F64 = 1.0 }
 pub fn signal(size: Size, sines: [Sine], offset: F64 = 0.0, noise: F64 = 0.0) -> List<F64> {
   var rng = random.new(1)
   List.filled_by(size, n => {
-    tones = math.sum_of(sines, sine => sine.amplitude * (tau * sine.cycles * F64(n) + sine.phase).sin())
+    tones =
+      math.sum_of(sines, sine => sine.amplitude * (tau * sine.cycles * F64(n) + sine.phase).sin())
     offset + tones + noise * rng.normal()
   })
 }

@@ -9,10 +9,12 @@ pub data Method { shape: Shape, window: Window }
 
 // `power` has a bin for each frequency from 0 to half the rate. Each holds a mean square, in the
 // samples' unit squared, so the power in a range of frequencies is the sum of its bins.
+// `slow_power` is what the offset's bins hold besides the steady `mean`.
 pub data Spectrum {
   method: Method,
   power: List<F64>,
   mean: F64,
+  slow_power: F64,
   segment_count: Size,
   covered_samples: Int,
 }
@@ -29,22 +31,30 @@ pub OutOfScale is Shown {
   }
 }
 
-// Running totals over the segments so far.
+// Running totals over the segments so far. `steady` is what the mean alone puts in the offset's
+// bins. It's taken out before `slow_squares` are squared, or a large offset's rounding would swamp
+// them.
 type Totals {
   weights: List<F64>,
   transform: Transform,
+  steady: List<Complex>,
   squares: List<F64>,
-  weighted_sum: F64 = 0.0,
+  slow_squares: List<F64>,
   largest_sample: F64 = 0.0,
   count: Size = 0,
 }
 
-fn Totals.new(method: Method) -> Totals {
-  length = method.shape.length
+fn Totals.new(take weights: List<F64>, mean: F64, offset_bins: Size) -> Totals {
+  length = weights.size
+  transform = Transform(length)
+  var steady = weights.map(weight => Complex { re: mean * weight })
+  transform.apply(edit steady)
   Totals {
-    weights: method.window.weights(length),
-    transform: Transform(length),
+    weights,
+    transform,
+    steady: copy steady[..offset_bins],
     squares: List.filled(length / 2 + 1, 0.0),
+    slow_squares: List.filled(offset_bins, 0.0),
   }
 }
 
@@ -55,27 +65,32 @@ fn Totals.add(edit self, segment: [F64]) {
   }
 
   var values = List.filled_by(segment.size, n => Complex { re: segment[n] * @weights[n] })
-  @weighted_sum += math.sum_of_pairs(values, @weights, (value, weight) => value.re * weight)
   @transform.apply(edit values)
   for bin in 0..@squares.size { @squares[bin] += values[bin].squared_magnitude() }
+  for bin, level in @steady {
+    @slow_squares[bin] += values[bin].minus(level).squared_magnitude()
+  }
+
   for sample in segment { @largest_sample = max(@largest_sample, sample.abs()) }
   @count += 1
 }
 
-fn Totals.average_power(self) -> List<F64> {
+fn Totals.average_power(self, squares: [F64]) -> List<F64> {
   length = @weights.size
   scale = F64(@count) * F64(length) * math.dot(@weights, @weights)
-  List.filled_by(@squares.size, bin => {
+  List.filled_by(squares.size, bin => {
     // A bin takes in its twin at the negative frequency. Those at 0 and half the rate have none.
     sides = if bin == 0 or 2 * bin == length { 1.0 } else { 2.0 }
-    sides * @squares[bin] / scale
+    sides * squares[bin] / scale
   })
 }
 
 // Samples are weighted by the window's square, as they are in the power. That way, the power less
 // the square of this mean is exactly the part that varies.
-fn Totals.average_sample(self) -> F64 {
-  @weighted_sum / (F64(@count) * math.dot(@weights, @weights))
+fn average_sample(samples: [F64], starts: [Int], weights: [F64]) -> F64 {
+  squared = weights.map(weight => weight * weight)
+  total = math.sum_of(starts, start => math.dot(samples[start..start + weights.size], squared))
+  total / (F64(starts.size) * math.sum(squared))
 }
 
 pub spec fn is_out_of_scale(sample: F64) -> Bool {
@@ -122,15 +137,18 @@ pub fn estimate(samples: [F64], limits: Limits, method: Method) -> Spectrum {
 
   length = method.shape.length
   starts = segments.place(samples, limits, method.shape)
-  var totals = Totals(method)
+  weights = method.window.weights(length)
+  mean = average_sample(samples, starts, weights)
+  var totals = Totals(weights, mean, method.window.reach())
   for start in starts { totals.add(samples[start..start + length]) }
 
   largest = totals.largest_sample
   if largest > largest_scale or 0.0 < largest < smallest_scale { fail OutOfScale {} }
   Spectrum {
     method,
-    power: totals.average_power(),
-    mean: totals.average_sample(),
+    power: totals.average_power(totals.squares),
+    mean,
+    slow_power: math.sum(totals.average_power(totals.slow_squares)),
     segment_count: totals.count,
     covered_samples: segments.count_covered(starts, length),
   }

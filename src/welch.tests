@@ -15,6 +15,14 @@ test "an offset reads its square, and stays within the window's reach" {
   expect is_within(spectrum.mean, -2.0, 1e-12)
 }
 
+test "the slow power is what's in the offset's bins, less the square of the mean" {
+  samples = signal(300, [Sine { cycles: 0.01 }], offset: 3.0, noise: 0.1)
+  taper = each(Window.all)
+  spectrum = spectrum_of(samples, each(64, 75), taper)
+  in_offset = math.sum(spectrum.power[..taper.reach()])
+  expect is_within(spectrum.slow_power, in_offset - spectrum.mean * spectrum.mean, 1e-12)
+}
+
 test "the bin at half the rate isn't doubled" {
   spectrum = spectrum_of(List.filled_by(64, n => if n % 2 == 0 { 1.0 } else { -1.0 }), each(32, 33))
   expect is_within(spectrum.total_power(), 1.0, 1e-12)
