@@ -317,3 +317,18 @@ test "hum in the offset's bins gets a warning, beside a stronger tone or a large
     expect run_command("-r 48000", column(samples)).stdout.contains("The offset's bins hide")
   })
 }
+
+test "a harmonic that lies on its mirror image, or under a higher one, has a remark"
+    with scenarios {
+  // The first is 40 dB down, and its phase makes it read 37. In the second, there's no third.
+  (tone, order, row) = each(
+    (8000.0, 3, "3 24000.0 -40.00 -36.99 overlaps something else"),
+    (6000.0, 5, "3 18000.0 -43.01 -40.00 overlaps something else"),
+  )
+  harmonic = Sine { cycles: F64(order) * tone / 48000.0, amplitude: 0.01, phase: tau / 4.0 }
+  input = column(signal(4096, [Sine { cycles: tone / 48000.0 }, harmonic]))
+  with_tool(() => {
+    output = run_command("-r 48000 -c none --harmonics {order}", input).stdout
+    expect has_row(output.replace("folded,", ""), row)
+  })
+}
