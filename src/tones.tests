@@ -73,3 +73,26 @@ test "a harmonic is crowded once another tone gives it a tenth of its power" {
   heights = [(100, 1e3), (other, 1e3), (edge, height)]
   expect clarities(second_harmonic(heights)) == [expected]
 }
+
+type Divisor = Int where 3 <= it <= 12
+type Detuning = Int where -12 <= it <= 12
+type Order = Int where 2 <= it <= 10
+
+// Near a simple fraction of the rate, harmonics fold onto each other and onto the spectrum's ends.
+test "a harmonic with no remark of an overlap reads its own power, and no other's" (
+  divisor: Divisor,
+  quarter_bins: Detuning,
+  order: Order,
+  phase: u8,
+  highest_order: Order,
+) {
+  tone = 1024.0 / F64(divisor) + F64(quarter_bins) / 4.0
+  present = min(order, highest_order)
+  harmonic = Sine { ..at_bin(F64(present) * tone, 0.01), phase: F64(phase) }
+  for overtone in tones_of([at_bin(tone), harmonic], highest_order).overtones {
+    if overtone.clarity is :crowded | :hidden { continue }
+    is_present = overtone.harmonic.order == present
+    expect is_within(overtone.share.power, if is_present { 5e-5 } else { 0.0 }, 5e-8)
+    expect (overtone.clarity == :clear) == is_present
+  }
+}
