@@ -41,7 +41,8 @@
   that peak's, whether it's a harmonic or another tone, and one midway goes to the lower frequency.
 - A bin that several things reach goes to the offset, then the main tone if it's still the tone's
   after that sharing, then the nearest harmonic, and in a tie the lower order. A harmonic with no peak
-  takes nothing from the tone. The harmonic's row says if it was overlapped or hidden.
+  takes nothing from the tone. The harmonic's row says if it was hidden, or if it overlaps the offset,
+  a tone, another harmonic or its own mirror image at half the rate.
 - A harmonic's bins count toward THD even if they hold only noise.
 - Only the ten strongest other tones are listed. The rest are counted.
 - A band has the bins from its low edge to just below its high edge, and the last bin if it ends at

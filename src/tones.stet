@@ -55,11 +55,25 @@ fn is_at(peak: Peak, harmonic: Harmonic) -> Bool {
   (peak.top - harmonic.bin).abs() <= top_tolerance
 }
 
-fn clarity(spectrum: Spectrum, found: [Peak], harmonic: Harmonic, own: [Int]) -> Clarity {
+fn clarity(
+  spectrum: Spectrum,
+  found: [Peak],
+  located: [Harmonic],
+  harmonic: Harmonic,
+  own: [Int],
+) -> Clarity {
   if not own.has(harmonic.bin) { return :hidden }
+
+  // It has lost bins to a neighbor, or they're past half the rate, where its mirror image is.
   reach = spectrum.method.window.reach()
-  wanted = min(spectrum.power.size, harmonic.bin + reach + 1) - max(0, harmonic.bin - reach)
-  if own.size < wanted { return :crowded }
+  if own.size < 2 * reach + 1 { return :crowded }
+
+  // The lower order wins a tie, so it can have all of its bins while another harmonic lies in them.
+  if located.any(
+    other => other.order != harmonic.order and (other.bin - harmonic.bin).abs() <= 2 * reach
+  ) {
+    return :crowded
+  }
 
   strangers = found.filter(peak => not is_at(peak, harmonic))
   borrowed = own.filter(bin => strangers.any(peak => peak.first <= bin < peak.end))
@@ -136,7 +150,7 @@ pub fn measure(spectrum: Spectrum, highest_order: Size) -> Tones {
   overtones = List.filled_by(located.size, i => Overtone {
     harmonic: located[i],
     share: share_of(spectrum, split.harmonics[i]),
-    clarity: clarity(spectrum, found, located[i], split.harmonics[i]),
+    clarity: clarity(spectrum, found, located, located[i], split.harmonics[i]),
   })
 
   others = found[1..].filter(peak => not located.any(harmonic => is_at(peak, harmonic)))
