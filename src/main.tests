@@ -332,3 +332,12 @@ test "a harmonic that lies on its mirror image, or under a higher one, has a rem
     expect has_row(output.replace("folded,", ""), row)
   })
 }
+
+test "another tone at half the rate gets a warning" with scenarios {
+  // It's 40 dB down, and its phase makes it read 37.
+  other = Sine { cycles: 0.5, amplitude: 0.01, phase: tau / 4.0 }
+  input = column(signal(4096, [Sine { cycles: 1100.0 / 48000.0 }, other], noise: 1e-5))
+  with_tool(() => {
+    expect run_command("-r 48000", input).stdout.contains("too near 0 Hz or half the rate")
+  })
+}
