@@ -134,3 +134,17 @@ test "a steady offset in white noise isn't taken for a low tone" (
     .map(sample => sample + 1e-3 * rng.normal())
   expect not caveats_in(spectrum_of(samples, 256, window)).has(:slow_signal)
 }
+
+test "a high sine is never misread in silence, whether or not it's the main tone" (
+  part: u8,
+  level: Decibels,
+  phase: u8,
+  window: Window,
+) {
+  position = 256.0 - F64(part) / 255.0 * F64(2 * window.reach())
+
+  // At half the rate, a phase of 0 would make every sample 0, and no program could see the sine.
+  high = Sine { ..at_bin(position, 10.0.pow(F64(level) / 20.0)), phase: F64(phase) + 0.5 }
+  samples = signal(2048, [high, at_bin(128.0)], noise: 1e-8)
+  expect is_listed_or_warned(high, spectrum_of(samples, 512, window))
+}
