@@ -1,5 +1,5 @@
 // Notices when the settings don't suit the record, so that a figure could mislead.
-import ./peaks
+import ./peaks { Peak }
 import ./tones { Budget, Tones }
 import ./welch { Spectrum }
 
@@ -7,6 +7,7 @@ pub table Caveat | message: Str {
   slow_signal    | "The offset's bins hide a drift or a low tone. Try a longer --segment."
   short_segment  | "The segment is too short for this --window to show a tone. Try a longer --segment."
   tone_at_edge   | "The tone is too near 0 Hz or half the rate to be sure of. Try a longer --segment."
+  other_at_edge  | "Another tone is too near 0 Hz or half the rate to be sure of. Try a longer --segment."
   few_noise_bins | "Fewer than half of the bins are noise. Try a longer --segment or fewer --harmonics."
   leakage        | "The noise may be largely the tone's own leakage through this --window."
 }
@@ -18,6 +19,12 @@ fn hides_slow_signal(spectrum: Spectrum, found: Tones, budget: Budget) -> Bool {
   spectrum.slow_power > rival or peaks.has_peak_in_offset(spectrum, found.split.noise)
 }
 
+// There a tone overlaps the offset, or its own mirror image.
+fn is_at_edge(spectrum: Spectrum, peak: Peak) -> Bool {
+  reach = spectrum.method.window.reach()
+  not (2 * reach <= peak.top < spectrum.power.size - reach)
+}
+
 pub fn find(spectrum: Spectrum, found: Tones, budget: Budget) -> List<Caveat> {
   window = spectrum.method.window
   var caveats = List<Caveat>()
@@ -27,12 +34,8 @@ pub fn find(spectrum: Spectrum, found: Tones, budget: Budget) -> List<Caveat> {
   tone_width = 2 * window.reach() + 1
   if spectrum.power.size - window.reach() <= tone_width { caveats.push(:short_segment) }
 
-  // There it overlaps the offset, or its own mirror image.
-  if found.main is some(tone)
-      and not (2 * window.reach() <= tone.top < spectrum.power.size - window.reach()) {
-    caveats.push(:tone_at_edge)
-  }
-
+  if found.main is some(tone) and is_at_edge(spectrum, tone) { caveats.push(:tone_at_edge) }
+  if found.others.any(peak => is_at_edge(spectrum, peak)) { caveats.push(:other_at_edge) }
   if 2 * budget.noise.bin_count < spectrum.power.size { caveats.push(:few_noise_bins) }
 
   // A tenth of the noise would move the SNR by about half a decibel.

@@ -35,6 +35,12 @@ test "a tone near either end gets a warning" {
   expect caveats_of([at_bin(each(8.0, 13.0, 250.0, 256.0))]).has(:tone_at_edge)
 }
 
+test "so does another tone, just as near" {
+  (top, is_near) = each((13, true), (14, false), (249, false), (250, true))
+  expect caveats_in(flat_except([(128, 1e6), (top, 1e3)]))
+    == if is_near { [:other_at_edge] } else { [] }
+}
+
 expect caveats_of([at_bin(21.0)], highest_order: 10) == [:few_noise_bins]
 expect caveats_of([at_bin(50.5)], :hann) == [:leakage]
 
