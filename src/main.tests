@@ -341,3 +341,13 @@ test "another tone at half the rate gets a warning" with scenarios {
     expect run_command("-r 48000", input).stdout.contains("too near 0 Hz or half the rate")
   })
 }
+
+test "a bin on a band's edge is in the upper band, at a rate that isn't whole" with scenarios {
+  // The bins are 0.1 Hz apart. Through a Hann window, the tone's own bin has two thirds of it.
+  input = column(signal(333, [Sine { cycles: 14.0 / 333.0 }]))
+  with_tool(() => {
+    output = run_command("-r 33.3 -n 333 -w hann -b 1.4:1.45", input).stdout
+    expect output.lines()
+      .any(line => line.words().list().join(" ").starts_with("1.4 to 1.45 1 -4.77"))
+  })
+}
