@@ -26,3 +26,25 @@ test "the octaves have each bin once" (length: Length) {
   scale = Axis { rate: each(0.1, 44100.0, 1e9 / 3.0), length }
   expect octaves(scale).flat_map(band => band.select(scale, all_bins(length))) == all_bins(length)
 }
+
+type Millihertz = Int where 1 <= it <= 100_000
+
+test "a band has the bins that exact arithmetic gives it" (
+  length: Length,
+  width: Millihertz,
+  from: u16,
+  span: u16,
+  is_just_above: Bool,
+) {
+  // Each number is the float that's nearest to a decimal, as it is when it's read from an option.
+  scale = Axis { rate: F64(width * length) / 1e3, length }
+  low = Int(from) % (length / 2) * width * 1000 + if is_just_above { 1 } else { 0 }
+  high = min(low + (Int(span) % 8 + 1) * width * 1000, width * length * 500)
+  expected = all_bins(length).filter(bin => {
+    microhertz = bin * width * 1000
+    low <= microhertz and (microhertz < high or high == width * length * 500)
+  })
+
+  band = Band { low: F64(low) / 1e6, high: F64(high) / 1e6 }
+  expect band.select(scale, all_bins(length)) == expected
+}
