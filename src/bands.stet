@@ -18,10 +18,14 @@ pub Band is FromText {
   }
 }
 
+// A rate such as 33.3 isn't exact in a float, so a bin that's on an edge can come out below it, by
+// less than this part of its frequency.
+const edge_rounding = 4.0 * F64.epsilon()
+
 // A bin on the edge between two bands is in the upper one. Nothing is above half the rate, so a
 // band that ends there has the last bin too.
 fn Band.has(self, axis: Axis, bin: Int) -> Bool {
-  hertz = axis.hertz(F64(bin))
+  hertz = axis.hertz(F64(bin)) * (1.0 + edge_rounding)
   @low <= hertz and (hertz < @high or @high >= axis.nyquist())
 }
 
