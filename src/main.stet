@@ -79,6 +79,8 @@ claim before io.write_stdout(_) { welch.estimate returned _ }
 fn main() -> u8 {
   // A refused record exits with 1, and any other gets a report. Only a written one exits with 0.
   claim if record.Record.add_line failed _ or welch.estimate failed _ { result == 1 }
+  claim after cli.read<Options>(_, _, _, _, _) returned _ { read_record called }
+  claim after read_record returned _ { welch.estimate called }
   claim after welch.estimate returned _ { io.write_stdout called }
   claim if io.write_stdout failed _ { result == 3 }
   claim (result == 0) == (io.write_stdout returned _)

@@ -88,9 +88,12 @@ fn Totals.average_power(self, squares: [F64]) -> List<F64> {
 // Samples are weighted by the window's square, as they are in the power. That way, the power less
 // the square of this mean is exactly the part that varies.
 fn average_sample(samples: [F64], starts: [Int], weights: [F64]) -> F64 {
-  squared = weights.map(weight => weight * weight)
-  total = math.sum_of(starts, start => math.dot(samples[start..start + weights.size], squared))
-  total / (F64(starts.size) * math.sum(squared))
+  total = math.sum_of(starts, start => weighted_sum(samples[start..start + weights.size], weights))
+  total / (F64(starts.size) * math.dot(weights, weights))
+}
+
+fn weighted_sum(segment: [F64], weights: [F64]) -> F64 {
+  math.sum_of_pairs(segment, weights, (sample, weight) => sample * weight * weight)
 }
 
 pub spec fn is_out_of_scale(sample: F64) -> Bool {
@@ -100,6 +103,12 @@ pub spec fn is_out_of_scale(sample: F64) -> Bool {
 pub fn estimate(samples: [F64], limits: Limits, method: Method) -> Spectrum {
   // Whatever is averaged is a whole segment, with no missing or clipped sample.
   claim before Totals.add(_, segment) {
+    segment.size == method.shape.length
+      and every sample in segment { segments.is_sound(sample, limits) }
+  }
+
+  // So is whatever goes into the offset.
+  claim before weighted_sum(segment, _) {
     segment.size == method.shape.length
       and every sample in segment { segments.is_sound(sample, limits) }
   }
