@@ -3,16 +3,33 @@
 ## Open questions about the spec
 - **What marks a dropout?** The input has no times, so a gap has to be written in the column: a blank
   line, `nan` or `NA`. A recorder that leaves lines out, or fills a dropout with zeros, isn't noticed.
+  One such dropout of 1,000 samples in a second took an SNR from 97 dB to 31, with no warning. A long
+  run of zeros could be taken as a gap, but it could also be real silence.
 - **What is a clipped sample?** One at or beyond the limits that `--clip` gives. Without that option,
   the record's highest or lowest value is taken as a limit if three samples in a row have it. That
   guess errs toward leaving data out, and takes a square wave for clipping. Clipping that never lasts
   three samples only gets a warning, and only if the highest or lowest value is at least three times
-  as common as the next one.
+  as common as the next one. Three cases go wrong, and requiring `--clip` would settle the first two:
+  - A clean, slow tone in whole numbers has flat tops, so it's refused: 50 Hz at 48,000, amplitude 10,000.
+  - One glitch beyond the rail hides every flat top on that side, so clipped segments are averaged
+    with no warning. The guess could look below the extremes, but would then refuse more good records.
+  - `--clip 1` misses a rail at 32767/32768, with no warning. Flat tops inside the limits could get one.
 - **Do other tones count as "tone" or as "noise"?** Only the main tone counts as tone. The others are
   listed, but their bins count as noise, as in the usual definition of SNR.
 - **What if the settings can't show a tone?** Rule 6 can't be met for a sine that overlaps the
   offset's bins or its own mirror image at half the rate, or in a segment that one tone fills. The run
-  still succeeds, and the report has a warning. It could be refused instead.
+  still succeeds, and the report has a warning, or for a harmonic a remark in its row. It could be
+  refused instead.
+- **Should THD have a warning when a harmonic is hidden?** Only that harmonic's row says so. With a
+  tone at a quarter of the rate, a 10% third harmonic folds onto the tone, and THD reads -122 dB.
+- **How close can two tones be?** Rule 6 also fails, with no warning, for tones that the window runs
+  together. A longer segment parts them. With the defaults at 48,000 Hz:
+  - Equal tones at 1,000 and 1,060 Hz read as one at 1,029 Hz.
+  - A spur at 1,120 Hz, 60 dB below a 1,000 Hz tone, counts in the SNR and SFDR but isn't listed.
+    Listing it would also list the ripples on a wandering tone.
+  - A tone at 2,025 Hz reads as that tone's second harmonic.
+  - In a short record, many like tones 100 Hz apart are each other's background, and no tone is found.
+    Lowering the threshold would find tones in plain noise.
 
 ## Rules that must always hold
 1. No segment that is averaged spans a gap or includes a clipped sample.
@@ -30,9 +47,10 @@
 - The offset isn't subtracted. It has the lowest 2, 4 or 7 bins, by the window, and no tone is looked
   for there. If what varies in those bins outweighs the main tone, or stands above the lowest 48 noise
   bins as a tone would, there's a warning. Drift and steep 1/f noise get it too.
-- A tone is a peak that stands above the median of the 48 bins on each side of it: by 20 dB in one
-  segment, falling to 3 dB in a hundred. Near an end of the spectrum the two sides are pooled. The
-  main tone is the one with the most power.
+- A tone is a peak that's the highest within 2, 4 or 7 bins, by the window, and stands above the median
+  of the 48 bins on each side of it: by 20 dB in one segment, falling to 3 dB in a hundred. Near an end
+  of the spectrum the two sides are pooled. The main tone is the one with the most power. A peak within
+  two bins of a harmonic's place is that harmonic.
 - One tone can fill a segment of up to 43 samples, or 25 with `blackman-harris4`, and then it has
   nothing to stand above and counts as noise. So any segment that short gets a warning.
 - With no tone there are no harmonics or ratios, and the run still succeeds.
