@@ -351,3 +351,24 @@ test "a bin on a band's edge is in the upper band, at a rate that isn't whole" w
       .any(line => line.words().list().join(" ").starts_with("1.4 to 1.45 1 -4.77"))
   })
 }
+
+const golden = embed "golden/"
+const short_options = "-r 8000 -n 256 -w blackman-harris4 --harmonics 3"
+
+fn golden_text(file: Str) -> Text {
+  (_, bytes) = golden.first_where(((name, _)) => name == file) else panic("no such golden file")
+  bytes.utf8_lossy()
+}
+
+// The samples are kept several to a line, with commas between them.
+fn expect_golden_report(name: Str, options: Str) {
+  input = golden_text("{name}_samples.txt").replace(",", "\n")
+  expect run_command(options, input) == CommandResult { stdout: golden_text("{name}_report.txt") }
+}
+
+test "a rail gets a warning, though it's inside the limits or a glitch is beyond it"
+    with scenarios {
+  (name, clip) =
+    each(("rail_inside_limit", "-c 1"), ("rail_under_glitch", ""), ("low_rail", "-c 32767"))
+  with_tool(() => expect_golden_report(name, "{short_options} {clip}"))
+}
