@@ -1,3 +1,5 @@
+import random
+import ./clipping { Limits, Rule }
 import ./segments { Shape }
 import ./signals { Sine, signal }
 import ./welch { Method }
@@ -56,4 +58,104 @@ test "a record whose one large sample is tapered away is still reported" {
   samples[0] = -1.0
   samples[118] = each(-7.253774964685857e-159, 1e-140, 1e-150, 1e-160)
   expect_sound_report(samples, 60, :hann, 1)
+}
+
+// This is none if the record is refused.
+fn report_of(samples: [F64], clip: Rule, length: Size = 16, highest_order: Size = 1) -> Text? {
+  method = Method { shape: Shape.overlapping(length, 50), window: :hann }
+  settings = Settings { rate: 1.0, method, clip, highest_order, bands: [] }
+  survey = analysis.survey(samples, clip)
+  found = analysis.analyze(samples, survey.limits, settings) catch _ { return none }
+  render(survey, found, settings)
+}
+
+fn warnings_in(report: Str) -> List<Text> {
+  report.lines().filter_map(line => line.strip_prefix("Warning      ").map(words => "{words}"))
+}
+
+fn clipping_warning(samples: [F64], value: F64) -> Text {
+  count = samples.count(sample => sample == value).with_commas()
+  "{count} samples are exactly {value}. If they're clipped, give --clip that limit."
+}
+
+type Glitches = Int where 0 <= it <= 9
+
+test "an overdriven recorder's rails are never averaged in silence" (
+  part: u8,
+  drive: u8,
+  above: Glitches,
+  below: Glitches,
+) {
+  (low, high) = (-1.0, 32767.0 / 32768.0)
+  sine = Sine { cycles: 0.01 + F64(part) / 1400.0, amplitude: 1.3 + F64(drive) / 255.0 }
+  var samples = signal(1000, [sine], noise: 1e-4)
+    .map(sample => ((sample * 32768.0).round() / 32768.0).clamp(low, high))
+  for n in 0..above { samples[100 * n] = 1.5 + F64(n) }
+  for n in 0..below { samples[100 * n + 50] = -1.5 }
+
+  clip = Rule.read(each("auto", "1", "2", "-32768:32767")) else panic("it's a rule")
+  report = report_of(samples, clip) else return
+  for rail in [low, high] {
+    is_warned = warnings_in(report).has(clipping_warning(samples, rail))
+    expect is_warned != clip.limits_for(samples).clips(rail)
+  }
+}
+
+// A slow model of the rule for the high end, in README.md's words.
+fn is_piled_high(samples: [F64], value: F64, clip: Rule, limits: Limits) -> Bool {
+  finite = samples.filter(sample => sample.is_finite())
+  sound = finite.filter(sample => limits.low < sample < limits.high)
+  is_rail = clip != :given(Limits {})
+    and sound.count(sample => sample == value) >= 10
+    and sound.count(sample => sample > value) < 10
+    and is_thrice_next_lower(sound, value)
+  is_brief = clip == :guess
+    and not limits.high.is_finite()
+    and finite.count(sample => sample == value) >= 3
+    and finite.all(sample => sample <= value)
+    and is_thrice_next_lower(finite, value)
+  is_rail or is_brief
+}
+
+fn is_thrice_next_lower(samples: [F64], value: F64) -> Bool {
+  next = samples.filter(sample => sample < value).max_by(sample => sample) else return true
+  samples.count(sample => sample == value) >= 3 * samples.count(sample => sample == next)
+}
+
+// Whole numbers from -9 to 9, each about as common as one of the rule's thresholds.
+fn piled_samples(edit rng: random.Rng) -> List<F64> {
+  counts = [0, 1, 2, 3, 4, 8, 9, 10, 11, 12, 29, 30]
+  rare_part = rng.float()
+  var samples: List<F64> = [F64.nan(), F64.infinity(), -F64.infinity()]
+  for value in -9..=9 {
+    count = if rng.chance(rare_part) { rng.below(2) } else { counts[rng.below(counts.size)] }
+    samples.grow_by(count, F64(value))
+  }
+
+  if rng.chance(0.7) { rng.shuffle(edit samples) }
+
+  // These make room for a segment, unless the limits clip them.
+  samples + List.filled_by(16, n => 0.5 + F64(n % 2) / 4.0)
+}
+
+test "the warnings of clipping agree with a slow model" (seed: u64) {
+  var rng = random.new(seed)
+  clip = Rule.read(each("auto", "none", "10", "7", "0:3", "0.6:9", "0:1")) else panic("it's a rule")
+  for _ in 0..10 {
+    samples = piled_samples(edit rng)
+    report = report_of(samples, clip) else continue
+    limits = clip.limits_for(samples)
+    negated = samples.map(sample => -sample)
+    var values = samples.filter(sample => sample.is_finite()).sorted_by(sample => sample)
+    values.dedup()
+    piled = values.filter(value => {
+      is_piled_high(samples, value, clip, limits)
+        or is_piled_high(negated, -value, clip, Limits { low: -limits.high, high: -limits.low })
+    })
+
+    expected = piled.map(value => clipping_warning(samples, value))
+    warnings = warnings_in(report)
+    expect warnings.first_items(expected.size) == expected
+    expect warnings.count(warning => warning.contains("exactly")) == expected.size
+  }
 }
