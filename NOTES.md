@@ -5,15 +5,6 @@
   line, `nan` or `NA`. A recorder that leaves lines out, or fills a dropout with zeros, isn't noticed.
   One such dropout of 1,000 samples in a second took an SNR from 97 dB to 31, with no warning. A long
   run of zeros could be taken as a gap, but it could also be real silence.
-- **What is a clipped sample?** One at or beyond the limits that `--clip` gives. Without that option,
-  the record's highest or lowest value is taken as a limit if three samples in a row have it. That
-  guess errs toward leaving data out, and takes a square wave for clipping. Clipping that never lasts
-  three samples only gets a warning, and only if the highest or lowest value is at least three times
-  as common as the next one. Three cases go wrong, and requiring `--clip` would settle the first two:
-  - A clean, slow tone in whole numbers has flat tops, so it's refused: 50 Hz at 48,000, amplitude 10,000.
-  - One glitch beyond the rail hides every flat top on that side, so clipped segments are averaged
-    with no warning. The guess could look below the extremes, but would then refuse more good records.
-  - `--clip 1` misses a rail at 32767/32768, with no warning. Flat tops inside the limits could get one.
 - **Do other tones count as "tone" or as "noise"?** Only the main tone counts as tone. The others are
   listed, but their bins count as noise, as in the usual definition of SNR.
 - **What if the settings can't show a tone?** Rule 6 can't be met for a sine that overlaps the
@@ -40,6 +31,7 @@
 5. A harmonic above half the sampling rate is looked for where it folds back to.
 6. The powers are true: a sine of amplitude A reads A²/2, whatever the window or segment length.
 7. A line that can't be read is never skipped or taken for a number.
+8. A warning never changes a figure, the segments averaged or the exit status.
 
 ## Other rules
 - Segments start afresh right after each missing or clipped sample. The overlap is rounded down to

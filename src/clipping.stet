@@ -113,43 +113,53 @@ pub fn Rule.limits_for(self, samples: [F64]) -> Limits {
   }
 }
 
-// The record's highest or lowest value, and how many samples have it.
+// A value, and how many samples have it.
 pub data PileUp { level: F64, count: Int }
 
-// `side` is 1 for the highest value, and -1 for the lowest.
-fn pile_up(samples: [F64], side: F64) -> PileUp? {
-  var top = PileUp { level: -F64.infinity(), count: 0 }, next = copy top
+// A rail has at least this many samples on it, and fewer than this many glitches beyond it.
+const rail_samples = 10
+
+// A rounded sine has its top value up to about 2.5 times as often as the next one.
+const pile_up_ratio = 3
+
+// The outermost values of the samples that are neither missing nor clipped, from the outside in.
+// There are enough for the most glitches, a rail, and the value that's next to it. `side` is 1 for
+// the high end, and -1 for the low end.
+fn outermost(samples: [F64], limits: Limits, side: F64) -> List<PileUp> {
+  var piles = List<PileUp>(), cutoff = -F64.infinity()
   for sample in samples {
-    if not sample.is_finite() { continue }
-    level = side * sample
-    if level > top.level {
-      next = replace(edit top, PileUp { level, count: 1 })
-    } else if level == top.level {
-      top.count += 1
-    } else if level > next.level {
-      next = PileUp { level, count: 1 }
-    } else if level == next.level {
-      next.count += 1
+    if side * sample < cutoff or sample.is_nan() or limits.clips(sample) { continue }
+    at = piles.partition_point(pile => side * pile.level > side * sample)
+    if at < piles.size and piles[at].level == sample {
+      piles[at].count += 1
+    } else {
+      piles.insert(at, PileUp { level: sample, count: 1 })
+      piles.truncate(rail_samples + 1)
+      if piles.get(rail_samples) is some(innermost) { cutoff = side * innermost.level }
     }
   }
 
-  // A rounded sine has its top value up to about 2.5 times as often as the next one.
-  if top.count >= 3 * max(next.count, 1) {
-    PileUp { level: side * top.level, count: top.count }
-  } else {
-    none
-  }
+  piles
 }
 
-// A high tone can clip for just a sample or two at a time, which leaves no flat top but piles
-// samples up on one value. So does a perfect sine that repeats exactly, which is why this is only a
-// suspicion.
+// Clipping that the limits miss piles samples up on one value. So does a perfect sine that repeats
+// exactly, which is why this is only a suspicion. Lower values come first.
 pub fn Rule.suspicions(self, samples: [F64], limits: Limits) -> List<PileUp> {
   var found = List<PileUp>()
-  if self is not :guess { return found }
+  if self == :given(Limits {}) { return found }
   for (side, limit) in [(-1.0, limits.low), (1.0, limits.high)] {
-    if not limit.is_finite() and pile_up(samples, side) is some(pile) { found.push(pile) }
+    piles = outermost(samples, limits, side)
+    var beyond = 0
+    for at, pile in piles {
+      is_rail = pile.count >= rail_samples and beyond < rail_samples
+
+      // A high tone can clip for just a sample or two at a time, which leaves no flat top.
+      is_brief = self is :guess and not limit.is_finite() and beyond == 0
+      stands_out = pile.count >= pile_up_ratio * (piles.get(at + 1)?.count else 1)
+      if (is_rail or is_brief) and stands_out { found.push_unique(pile) }
+      beyond += pile.count
+    }
   }
 
-  found
+  found.sorted_by(pile => pile.level)
 }

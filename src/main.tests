@@ -150,7 +150,8 @@ test "silence has no tone and no ratios" with scenarios {
     output = run_command("-r 1 -n 64 -c 1", "0\n".repeat(64)).stdout
     expect has_row(output, "Main tone none found")
     expect has_row(output, "SNR not measured") and has_row(output, "total 33 -inf -")
-    expect not output.contains("NaN") and not output.contains("Warning")
+    expect not output.contains("NaN") and output.count("Warning") == 1
+    expect output.contains("Warning      64 samples are exactly 0.")
     expect not output.contains("dBc")  // A table with no rows has no heading.
   })
 }

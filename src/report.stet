@@ -98,7 +98,8 @@ fn warnings_section(survey: Survey, found: Analysis) -> Text {
   var text = ""
   for pile in survey.suspicions {
     count = sample_count(pile.count)
-    text += labeled("Warning", "{count} are exactly {pile.level}. If they're clipped, give --clip.")
+    advice = "If they're clipped, give --clip that limit."
+    text += labeled("Warning", "{count} are exactly {pile.level}. {advice}")
   }
 
   for caveat in found.warnings { text += labeled("Warning", caveat.message) }
