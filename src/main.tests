@@ -373,3 +373,8 @@ test "a rail gets a warning, though it's inside the limits or a glitch is beyond
     each(("rail_inside_limit", "-c 1"), ("rail_under_glitch", ""), ("low_rail", "-c 32767"))
   with_tool(() => expect_golden_report(name, "{short_options} {clip}"))
 }
+
+test "runs of zeros get a warning, unless 0 is clipped" with scenarios {
+  (name, clip) = each(("zeros", ""), ("clipped_zeros", "-c 0:4095"))
+  with_tool(() => expect_golden_report(name, "{short_options} {clip}"))
+}
