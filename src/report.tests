@@ -159,3 +159,44 @@ test "the warnings of clipping agree with a slow model" (seed: u64) {
     expect warnings.count(warning => warning.contains("exactly")) == expected.size
   }
 }
+
+type Filler = zero | negative_zero | tiny | missing | infinite
+type RunLength = Size where it <= 40
+type Runs = List<(Filler, RunLength)> where it.size <= 8
+
+// A slow model: the sample is one of some 16 in a row that are all 0.
+fn is_in_zero_run(samples: [F64], at: Int) -> Bool {
+  for start in max(at - 15, 0)..=min(at, samples.size - 16) {
+    if samples[start..start + 16].all(sample => sample == 0.0) { return true }
+  }
+
+  false
+}
+
+test "every run of zeros that isn't clipped is counted in one warning" (runs: Runs) {
+  filled = runs.flat_map(((filler, length)) => {
+    List.filled(length, match filler {
+      :zero => 0.0
+      :negative_zero => -0.0
+      :tiny => 1e-300
+      :missing => F64.nan()
+      :infinite => F64.infinity()
+    })
+  })
+
+  clean = signal(16, [], offset: each(0.0, 0.5, -0.5), noise: 0.1)
+  samples = each(clean + filled, filled + clean)
+  clip = Rule.read(each("auto", "none", "1", "0:1", "0.1:1", "-1:0")) else panic("it's a rule")
+  report = report_of(samples, clip) else return
+  places = List.filled_by(samples.size, at => at).filter(at => is_in_zero_run(samples, at))
+  warnings = warnings_in(report)
+  is_due = not places.is_empty() and not clip.limits_for(samples).clips(0.0)
+  expect warnings.count(warning => warning.contains("zeros")) == if is_due { 1 } else { 0 }
+
+  // It follows the warnings of clipping, and comes before the rest.
+  if is_due {
+    expect warnings[warnings.count(warning => warning.contains("exactly"))]
+      == "{places.size} samples are in runs of zeros, the first at sample {places[0] + 1}. "
+        + "If they're dropouts, write nan there."
+  }
+}
