@@ -1,10 +1,6 @@
 # Notes
 
 ## Open questions about the spec
-- **What marks a dropout?** The input has no times, so a gap has to be written in the column: a blank
-  line, `nan` or `NA`. A recorder that leaves lines out, or fills a dropout with zeros, isn't noticed.
-  One such dropout of 1,000 samples in a second took an SNR from 97 dB to 31, with no warning. A long
-  run of zeros could be taken as a gap, but it could also be real silence.
 - **Do other tones count as "tone" or as "noise"?** Only the main tone counts as tone. The others are
   listed, but their bins count as noise, as in the usual definition of SNR.
 - **What if the settings can't show a tone?** Rule 6 can't be met for a sine that overlaps the
@@ -32,6 +28,7 @@
 6. The powers are true: a sine of amplitude A reads A²/2, whatever the window or segment length.
 7. A line that can't be read is never skipped or taken for a number.
 8. A warning never changes a figure, the segments averaged or the exit status.
+9. A run of 16 zeros that doesn't count as clipped is never in a reported record without a warning.
 
 ## Other rules
 - Segments start afresh right after each missing or clipped sample. The overlap is rounded down to

@@ -3,7 +3,7 @@ import ./bands { Band }
 import ./caveats { Caveat }
 import ./clipping { Limits, PileUp }
 import ./quality { Floor, Ratios }
-import ./record
+import ./record { ZeroRuns }
 import ./tones { Budget, Tones }
 import ./units { Axis, Rate }
 import ./welch { Method, Spectrum }
@@ -24,6 +24,7 @@ pub data Survey {
   limits: Limits,
   clipped: Int,
   suspicions: List<PileUp>,
+  zero_runs: ZeroRuns?,
 }
 
 pub fn survey(samples: [F64], clip: clipping.Rule) -> Survey {
@@ -35,6 +36,7 @@ pub fn survey(samples: [F64], clip: clipping.Rule) -> Survey {
     limits,
     clipped: samples.count(sample => limits.clips(sample)),
     suspicions: clip.suspicions(samples, limits),
+    zero_runs: if limits.clips(0.0) { none } else { record.find_zero_runs(samples) },
   }
 }
 

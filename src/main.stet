@@ -73,6 +73,13 @@ claim before welch.estimate(samples, _, _) {
   any read_record returned recording { identical(samples, recording.samples) }
 }
 
+// A report is told of a run of zeros exactly when the record has one, and 0 isn't clipped.
+claim before report.render(survey, _, _) {
+  any welch.estimate(samples, limits, _) returned _ {
+    (survey.zero_runs is not none) == (record.has_zero_run(samples) and not limits.clips(0.0))
+  }
+}
+
 // A record that's refused gets no report.
 claim before io.write_stdout(_) { welch.estimate returned _ }
 

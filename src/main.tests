@@ -150,8 +150,9 @@ test "silence has no tone and no ratios" with scenarios {
     output = run_command("-r 1 -n 64 -c 1", "0\n".repeat(64)).stdout
     expect has_row(output, "Main tone none found")
     expect has_row(output, "SNR not measured") and has_row(output, "total 33 -inf -")
-    expect not output.contains("NaN") and output.count("Warning") == 1
+    expect not output.contains("NaN") and output.count("Warning") == 2
     expect output.contains("Warning      64 samples are exactly 0.")
+    expect output.contains("Warning      64 samples are in runs of zeros, the first at sample 1.")
     expect not output.contains("dBc")  // A table with no rows has no heading.
   })
 }
@@ -377,4 +378,15 @@ test "a rail gets a warning, though it's inside the limits or a glitch is beyond
 test "runs of zeros get a warning, unless 0 is clipped" with scenarios {
   (name, clip) = each(("zeros", ""), ("clipped_zeros", "-c 0:4095"))
   with_tool(() => expect_golden_report(name, "{short_options} {clip}"))
+}
+
+test "samples are numbered with the missing ones, and a comment doesn't end a run of zeros"
+    with scenarios {
+  input = "# take 1\nnan\n\n" + noise_column(1000) + "0\n".repeat(15) + "# pause\n"
+  with_tool(() => {
+    expect run_command("-r 1 -n 16", input + "0\n".repeat(985)).stdout
+      .contains("Warning      1,000 samples are in runs of zeros, the first at sample 1,003. ")
+    expect run_command("-r 1 -n 16", input + "0\n").stdout.contains("16 samples are in runs")
+    expect not run_command("-r 1 -n 16", input + "\n0\n").stdout.contains("zeros")
+  })
 }

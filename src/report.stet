@@ -102,6 +102,12 @@ fn warnings_section(survey: Survey, found: Analysis) -> Text {
     text += labeled("Warning", "{count} are exactly {pile.level}. {advice}")
   }
 
+  if survey.zero_runs is some(runs) {
+    place = "in runs of zeros, the first at sample {(runs.first + 1).with_commas()}"
+    advice = "If they're dropouts, write nan there."
+    text += labeled("Warning", "{sample_count(runs.count)} are {place}. {advice}")
+  }
+
   for caveat in found.warnings { text += labeled("Warning", caveat.message) }
   text
 }
