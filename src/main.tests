@@ -390,3 +390,7 @@ test "samples are numbered with the missing ones, and a comment doesn't end a ru
     expect not run_command("-r 1 -n 16", input + "\n0\n").stdout.contains("zeros")
   })
 }
+
+test "a harmonic that folds onto the tone gets a warning about THD" with scenarios {
+  with_tool(() => expect_golden_report("hidden_harmonic", short_options))
+}
