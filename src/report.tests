@@ -1,7 +1,7 @@
 import random
 import ./clipping { Limits, Rule }
 import ./segments { Shape }
-import ./signals { Sine, signal }
+import ./signals { Sine, is_within, signal }
 import ./welch { Method }
 import ./window { Window }
 
@@ -198,5 +198,38 @@ test "every run of zeros that isn't clipped is counted in one warning" (runs: Ru
     expect warnings[warnings.count(warning => warning.contains("exactly"))]
       == "{places.size} samples are in runs of zeros, the first at sample {places[0] + 1}. "
         + "If they're dropouts, write nan there."
+  }
+}
+
+const thd_warning = "Some harmonics are hidden or overlap something, so THD and SINAD may be wrong."
+
+type Divisor = Int where 3 <= it <= 12
+type Detuning = Int where -24 <= it <= 24
+type Overtone = Int where 2 <= it <= 10
+
+// Near a simple fraction of the rate, harmonics fold onto the tone, the ends and each other.
+test "THD is true or warned of, and warned of exactly when a harmonic's row has a doubt" (
+  divisor: Divisor,
+  quarter_bins: Detuning,
+  order: Overtone,
+  highest_order: Overtone,
+  has_drift: Bool,
+) {
+  cycles = 1.0 / F64(divisor) + F64(quarter_bins) / 4.0 / 256.0
+  harmonic = Sine { cycles: F64(min(order, highest_order)) * cycles, amplitude: 0.1 }
+  drift = Sine { cycles: 0.001, amplitude: if has_drift { 0.01 } else { 0.0 } }
+  samples = signal(512, [Sine { cycles }, harmonic, drift], noise: 1e-4)
+  report = report_of(samples, :guess, 256, highest_order) else panic("the record is clean")
+
+  table_text = report.split_text("\n\n").first_where(part => part.starts_with("Harmonic "))
+    else panic("there's a tone")
+  is_in_doubt = table_text.contains("hidden") or table_text.contains("overlaps")
+  warnings = warnings_in(report)
+  expect warnings.count(warning => warning == thd_warning) == if is_in_doubt { 1 } else { 0 }
+  if is_in_doubt {
+    expect warnings[warnings.size - 1] == thd_warning
+  } else {
+    row = report.lines().first_where(line => line.starts_with("THD ")) else panic("it has THD")
+    expect row.words().get(1)?.to_float() is some(thd) and is_within(thd, -20.0, 0.5)
   }
 }
