@@ -7,8 +7,6 @@
   offset's bins or its own mirror image at half the rate, or in a segment that one tone fills. The run
   still succeeds, and the report has a warning, or for a harmonic a remark in its row. It could be
   refused instead.
-- **Should THD have a warning when a harmonic is hidden?** Only that harmonic's row says so. With a
-  tone at a quarter of the rate, a 10% third harmonic folds onto the tone, and THD reads -122 dB.
 - **How close can two tones be?** Rule 6 also fails, with no warning, for tones that the window runs
   together. A longer segment parts them. With the defaults at 48,000 Hz:
   - Equal tones at 1,000 and 1,060 Hz read as one at 1,029 Hz.
@@ -29,6 +27,8 @@
 7. A line that can't be read is never skipped or taken for a number.
 8. A warning never changes a figure, the segments averaged or the exit status.
 9. A run of 16 zeros that doesn't count as clipped is never in a reported record without a warning.
+10. A report has the warning about THD exactly when a harmonic's row says that it's hidden or overlaps
+    something.
 
 ## Other rules
 - Segments start afresh right after each missing or clipped sample. The overlap is rounded down to

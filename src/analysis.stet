@@ -68,6 +68,12 @@ pub fn analyze(samples: [F64], limits: Limits, settings: Settings) -> Analysis {
       and identical(result.budget, tones.budget(result.spectrum, result.tones.split))
   }
 
+  // THD gets a warning exactly when a harmonic is hidden or overlaps something.
+  claim if succeeds {
+    result.warnings.has(:doubtful_thd)
+      == any overtone in result.tones.overtones { overtone.clarity is not :clear | :no_peak }
+  }
+
   claim if fails { welch.estimate failed _ }
 
   spectrum = welch.estimate(samples, limits, settings.method)

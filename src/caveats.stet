@@ -10,6 +10,7 @@ pub table Caveat | message: Str {
   other_at_edge  | "Another tone is too near 0 Hz or half the rate to be sure of. Try a longer --segment."
   few_noise_bins | "Fewer than half of the bins are noise. Try a longer --segment or fewer --harmonics."
   leakage        | "The noise may be largely the tone's own leakage through this --window."
+  doubtful_thd   | "Some harmonics are hidden or overlap something, so THD and SINAD may be wrong."
 }
 
 // Even a weak low tone matters, since the SNR and the SFDR leave it out.
@@ -41,5 +42,9 @@ pub fn find(spectrum: Spectrum, found: Tones, budget: Budget) -> List<Caveat> {
   // A tenth of the noise would move the SNR by about half a decibel.
   leaked = budget.tone.power * window.leakage
   if budget.noise.bin_count > 0 and leaked > 0.1 * budget.noise.power { caveats.push(:leakage) }
+  if found.overtones.any(overtone => overtone.clarity is :crowded | :hidden) {
+    caveats.push(:doubtful_thd)
+  }
+
   caveats
 }

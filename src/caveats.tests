@@ -22,8 +22,14 @@ fn caveats_of(
 }
 
 test "a well-placed tone, or none, needs no warning" {
-  expect caveats_of([at_bin(each(14.0, 50.5, 249.0))]).is_empty()
+  expect caveats_of([at_bin(50.5)]).is_empty()
   expect caveats_of([]).is_empty()
+}
+
+test "a tone that's just clear of an end is sound, though a harmonic shares a bin with it" {
+  tone = at_bin(each(14.0, 249.0))
+  expect caveats_of([tone], highest_order: 1).is_empty()
+  expect caveats_of([tone]) == [:doubtful_thd]
 }
 
 test "a tone in the offset's bins isn't passed over in silence" {
@@ -80,7 +86,7 @@ test "leakage is a worry once it could be a tenth of the noise" {
   // There are 235 noise bins of 1, and this window leaks 1e-16.
   expect caveats_in(flat_except([(50, 2.3e17)])).is_empty()
   expect caveats_in(flat_except([(50, 2.4e17)])) == [:leakage]
-  expect caveats_in(flat_except([(15, 1e30)]), 200) == [:few_noise_bins]
+  expect caveats_in(flat_except([(15, 1e30)]), 200) == [:few_noise_bins, :doubtful_thd]
 }
 
 test "what varies in the offset's bins is a worry only if it's more than rounding" {
