@@ -73,6 +73,14 @@ claim before welch.estimate(samples, _, _) {
   any read_record returned recording { identical(samples, recording.samples) }
 }
 
+// The report is of every harmonic and every band that was asked for.
+claim before report.render(_, found, settings) {
+  any cli.read<Options>(_, _, _, _, _) returned options {
+    (if found.tones.main is not none { found.tones.overtones.size == options.harmonics - 1 })
+      and identical(settings.bands, options.bands)
+  }
+}
+
 // A report is told of a run of zeros exactly when the record has one, and 0 isn't clipped.
 claim before report.render(survey, _, _) {
   any welch.estimate(samples, limits, _) returned _ {

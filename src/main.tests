@@ -394,3 +394,25 @@ test "samples are numbered with the missing ones, and a comment doesn't end a ru
 test "a harmonic that folds onto the tone gets a warning about THD" with scenarios {
   with_tool(() => expect_golden_report("hidden_harmonic", short_options))
 }
+
+test "a twelfth harmonic is measured, and a third band gets a row" with scenarios {
+  options = "-r 8000 -w blackman-harris4 -n 512 --harmonics 12 -b 0:1000 -b 1000:3000 -b 3000:4000"
+  with_tool(() => expect_golden_report("twelfth_harmonic", options))
+}
+
+// The first word of each row of the table that has this heading.
+fn first_column(output: Str, heading: Str) -> List<Text> {
+  part = output.split_text("\n\n").first_where(each => each.starts_with(heading)) else return []
+  part.lines()[1..].map(line => "{line.cut(' ').0}")
+}
+
+test "every harmonic and every band that's asked for has a row, in order" with scenarios {
+  count = each(1, 3, 11, 256)
+  bands = List.filled_by(count, n => "-b {count - n}:500").join(" ")
+  input = column(signal(256, [Sine { cycles: 0.21 }]))
+  with_tool(() => {
+    output = run_command("-r 1000 -n 256 --harmonics {count} {bands}", input).stdout
+    expect first_column(output, "Harmonic ") == List.filled_by(count - 1, n => "{n + 2}")
+    expect first_column(output, "Band, Hz") == List.filled_by(count, n => "{count - n}")
+  })
+}
