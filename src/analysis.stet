@@ -74,6 +74,14 @@ pub fn analyze(samples: [F64], limits: Limits, settings: Settings) -> Analysis {
       == any overtone in result.tones.overtones { overtone.clarity is not :clear | :no_peak }
   }
 
+  // There's a warning exactly when any other tone reaches the offset's bins, or past the last bin.
+  claim if succeeds {
+    reach = settings.method.window.reach()
+    result.warnings.has(:other_at_edge) == any peak in result.tones.others {
+      peak.top - reach < reach or peak.top + reach >= result.spectrum.power.size
+    }
+  }
+
   claim if fails { welch.estimate failed _ }
 
   spectrum = welch.estimate(samples, limits, settings.method)

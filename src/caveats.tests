@@ -47,6 +47,13 @@ test "so does another tone, just as near" {
     == if is_near { [:other_at_edge] } else { [] }
 }
 
+test "and so does the weakest of many, even one that's too weak to be listed" {
+  stronger = List.filled_by(each(1, 2, 11), n => (30 + 18 * n, 1e4))
+  spectrum = flat_except([(230, 1e6), (each(13, 250), 1e3)] + stronger)
+  expect tones.measure(spectrum, 1).others.size == stronger.size + 1
+  expect caveats_in(spectrum) == [:other_at_edge]
+}
+
 expect caveats_of([at_bin(21.0)], highest_order: 10) == [:few_noise_bins]
 expect caveats_of([at_bin(50.5)], :hann) == [:leakage]
 

@@ -416,3 +416,8 @@ test "every harmonic and every band that's asked for has a row, in order" with s
     expect first_column(output, "Band, Hz") == List.filled_by(count, n => "{count - n}")
   })
 }
+
+test "another tone near half the rate gets a warning, though it isn't the strongest"
+    with scenarios {
+  with_tool(() => expect_golden_report("second_tone_at_edge", short_options))
+}
