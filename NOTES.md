@@ -1,21 +1,5 @@
 # Notes
 
-## Open questions about the spec
-- **Do other tones count as "tone" or as "noise"?** Only the main tone counts as tone. The others are
-  listed, but their bins count as noise, as in the usual definition of SNR.
-- **What if the settings can't show a tone?** Rule 6 can't be met for a sine that overlaps the
-  offset's bins or its own mirror image at half the rate, or in a segment that one tone fills. The run
-  still succeeds, and the report has a warning, or for a harmonic a remark in its row. It could be
-  refused instead.
-- **How close can two tones be?** Rule 6 also fails, with no warning, for tones that the window runs
-  together. A longer segment parts them. With the defaults at 48,000 Hz:
-  - Equal tones at 1,000 and 1,060 Hz read as one at 1,029 Hz.
-  - A spur at 1,120 Hz, 60 dB below a 1,000 Hz tone, counts in the SNR and SFDR but isn't listed.
-    Listing it would also list the ripples on a wandering tone.
-  - A tone at 2,025 Hz reads as that tone's second harmonic.
-  - In a short record, many like tones 100 Hz apart are each other's background, and no tone is found.
-    Lowering the threshold would find tones in plain noise.
-
 ## Rules that must always hold
 1. No segment that is averaged spans a gap or includes a clipped sample.
 2. The number of segments that the report states is the number that was averaged, and no segment
@@ -23,7 +7,12 @@
 3. Each frequency bin counts toward exactly one of offset, tone, harmonic or noise.
 4. A record that is shorter than one segment, or has no clean stretch that long, is refused.
 5. A harmonic above half the sampling rate is looked for where it folds back to.
-6. The powers are true: a sine of amplitude A reads A²/2, whatever the window or segment length.
+6. The powers are true: a sine of amplitude A reads A²/2, whatever the window or segment length. There
+   are two exceptions:
+   - The settings can't show the tone: it overlaps the offset's bins or its own mirror image at half
+     the rate, or it fills the segment. That gets a warning, never a refusal.
+   - Tones are so close that the window runs them together. That may get no warning, and README.md
+     gives the limit.
 7. A line that can't be read is never skipped or taken for a number.
 8. A warning never changes a figure, the segments averaged or the exit status.
 9. A run of 16 zeros that doesn't count as clipped is never in a reported record without a warning.
