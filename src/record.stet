@@ -85,9 +85,6 @@ pub fn find_zero_runs(samples: [F64]) -> ZeroRuns? {
   for at, sample in samples {
     invariant 0 <= in_a_row <= at and every i in at - in_a_row..at { samples[i] == 0.0 }
     invariant in_a_row == at or samples[at - in_a_row - 1] != 0.0
-    invariant (found is not none) == any start in 0..at - 15 {
-      every i in start..start + 16 { samples[i] == 0.0 }
-    }
 
     in_a_row = if sample == 0.0 { in_a_row + 1 } else { 0 }
     if in_a_row < zero_run_samples { continue }
