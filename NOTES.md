@@ -1,5 +1,13 @@
 # Notes
 
+## Open questions
+- Is a row whose first field starts with `#` a comment? The ticket keeps comments, and also says that
+  no row is passed over. It's taken for a comment, since nothing tells the two apart. But after the
+  first row of a table with tabs, a line that has a tab before its `#` and the right number of fields
+  is a row, whose first field is empty.
+- Which way does a tie round? The measured rate goes to the even digit, so steps of 1,024 µs give
+  976.562 Hz. A dropout's samples go up, so a step of 2.5 samples has 2 missing.
+
 ## Rules that must always hold
 1. No segment that is averaged spans a gap or includes a clipped sample.
 2. The number of segments that the report states is the number that was averaged, and no segment
@@ -18,10 +26,16 @@
 9. A run of 16 zeros that doesn't count as clipped is never in a reported record without a warning.
 10. A report has the warning about THD exactly when a harmonic's row says that it's hidden or overlaps
     something.
+11. A table gets exactly the report that its samples would get as a bare column, at the same rate, with
+    `nan` for each missing one.
+12. No averaged segment spans a dropout.
+13. No row of samples is ever passed over, or read from the wrong column.
+14. A long dropout costs no more time or memory than a short one.
 
 ## Other rules
 - Segments start afresh right after each missing or clipped sample. The overlap is rounded down to
-  whole samples. A comment isn't a gap, and a blank line is one even at the end of the file.
+  whole samples. A comment isn't a gap. Without `--time`, a blank line is one even at the end of the
+  file.
 - The offset isn't subtracted. It has the lowest 2, 4 or 7 bins, by the window, and no tone is looked
   for there. If what varies in those bins outweighs the main tone, or stands above the lowest 48 noise
   bins as a tone would, there's a warning. Drift and steep 1/f noise get it too.
@@ -46,3 +60,10 @@
 - `--harmonics` can't be above `--segment`, and `--rate` is from 1e-30 to 1e30.
 - The largest sample that's averaged has to be 0, or from 1e-100 to 1e100 in size, so that it can be
   squared. Otherwise the record is refused.
+- A quote only opens a field at its start. Anywhere else it's plain text, as in `5" disk`. A field with
+  more text after its closing quote is kept as it's written, quotes and all.
+- A line of only spaces and tabs is blank, even in a table with tabs.
+- A name may be in the header twice, unless an option gives it. An empty `--column` is a name.
+- Steps are judged once every row has been read, so a row that can't be read is reported first. A step
+  of 0 or less counts toward the median, and is refused in its turn among those that are too short.
+- A given rate may be off by 1% of the measured one. The measured one has to be in range even then.
