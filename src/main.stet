@@ -14,12 +14,14 @@ import ./window { Window }
 // In a shorter segment, the offset alone would take nearly every bin.
 type SegmentLength = Int where 16 <= it
 type Order = Int where 1 <= it
+type LineCount = Int where 0 <= it
 
 // Averages the spectra of a recording, and reports its tones, harmonics, noise and distortion.
 // FILE, or standard input, has one sample on each line. A blank line, nan or NA marks a gap.
 data Options {
   file: cli.FileOrDash?,
   rate: Rate,  // samples per second
+  skip: LineCount = 0,  // lines to pass over at the start
   segment: SegmentLength = 4096,  // samples in each segment
   overlap: Percent = 50,  // how much of a segment the next one shares
   window: Window = :blackman_harris7,  // the taper
@@ -33,6 +35,7 @@ data Options {
 Options is cli.Cli {
   file as "FILE",
   rate as "-r --rate HZ",
+  skip as "--skip N",
   segment as "-n --segment N",
   overlap as "--overlap PERCENT",
   window as "-w --window",
@@ -50,12 +53,21 @@ const refused: u8 = 1
 const unreadable: u8 = 2
 const output_lost: u8 = 3
 
-fn read_record(file: cli.FileOrDash?) -> Record {
+// Hands over each line after the skipped ones, with its number in the whole input.
+fn for_each_line<E>(options: Options, handle: fn(Size, [u8]) fails E) {
+  var line_number: Size = 0
+  io.reader_or_stdin(options.file?.path()).each_line(line => {
+    line_number += 1
+    if line_number > options.skip { handle(line_number, line) }
+  })
+}
+
+fn read_record(options: Options) -> Record {
   // No line that was refused is passed over.
   claim if succeeds { Record.add_line never failed }
 
   var recording = Record {}
-  io.reader_or_stdin(file?.path()).each_line(line => recording.add_line(line))
+  for_each_line(options, (line_number, line) => recording.add_line(line_number, line))
   recording
 }
 
@@ -101,7 +113,7 @@ fn main() -> u8 {
   claim (result == 0) == (io.write_stdout returned _)
 
   options = cli.read<Options>("psa") catch e { return cli.report(e) }
-  recording = read_record(options.file) catch e {
+  recording = read_record(options) catch e {
     return match e {
       record.BadLine(line) => io.report(refused, "psa: {line}")
       io.Error(reason) => io.report(unreadable, "psa: {reason}")

@@ -29,6 +29,17 @@ test "every line is read, whatever ends it, and a blank one at the end is a gap"
   })
 }
 
+test "skipped lines may hold anything, and still count toward a line's number" with scenarios {
+  preamble = "DL-4, \"run 3\n\n# volts\n7\n"
+  with_tool(() => {
+    plain = run_command("-r 1 -n 16", noise_column(16))
+    expect run_command("-r 1 -n 16 --skip 4", preamble + noise_column(16)) == plain
+    expect run_command("-r 1 -n 16 --skip 0", noise_column(16)) == plain
+    expect run_command("-r 1 --skip 4", preamble + "1\nx\n").stderr.starts_with("psa: line 6 ")
+    expect run_command("-r 1 --skip 99", preamble).stderr.contains("it has 0 of the 4096 samples")
+  })
+}
+
 test "a file that can't be read is reported" with scenarios {
   with_tool(() => {
     expect run_command("-r 1 x")
@@ -49,6 +60,7 @@ test "an option that is missing or out of range is refused" with scenarios {
     "-r 1 -n 15",
     "-r 1 --overlap 100",
     "-r 1 -c 0",
+    "-r 1 --skip -1",
   )
   with_tool(() => {
     outcome = run_command(arguments)

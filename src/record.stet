@@ -2,7 +2,7 @@
 import system
 
 // A missing sample is kept as NaN, so that it holds its place and a sample takes just 8 bytes.
-pub data Record { samples: List<F64> = [], line_count: Size = 0 }
+pub data Record { samples: List<F64> = [] }
 
 pub data BadLine { number: Size, start: Text }
 
@@ -28,7 +28,7 @@ spec fn is_readable(word: [u8]) -> Bool {
     or word.to_inf_or_nan() is not none
 }
 
-pub fn Record.add_line(edit self, line: [u8]) {
+pub fn Record.add_line(edit self, line_number: Size, line: [u8]) {
   // Only a comment is passed over. Any other line takes a sample's place, or is refused.
   claim if succeeds {
     @samples.size == old @samples.size + if line.trim().starts_with("#") { 0 } else { 1 }
@@ -46,11 +46,10 @@ pub fn Record.add_line(edit self, line: [u8]) {
       and (if line.trim().size == 0 { added.is_nan() })
   }
 
-  @line_count += 1
   word = line.trim()
   if word.starts_with("#") { return }
   sample = parse_sample(word)
-    else fail BadLine { number: @line_count, start: word.first_items(quoted_bytes).utf8_lossy() }
+    else fail BadLine { number: line_number, start: word.first_items(quoted_bytes).utf8_lossy() }
   @samples.push(sample)
 }
 

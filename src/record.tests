@@ -1,6 +1,6 @@
 fn read_samples(text: Str) -> List<F64> {
   var record = Record {}
-  for line in text.lines() { record.add_line(line) }
+  for index, line in text.lines() { record.add_line(index + 1, line) }
   record.samples
 }
 
