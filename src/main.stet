@@ -4,6 +4,7 @@ import io
 import ./analysis { Settings }
 import ./bands { Band }
 import ./clipping
+import ./columns { Choice }
 import ./record { Record }
 import ./report
 import ./segments { Percent, Shape }
@@ -18,9 +19,11 @@ type LineCount = Int where 0 <= it
 
 // Averages the spectra of a recording, and reports its tones, harmonics, noise and distortion.
 // FILE, or standard input, has one sample on each line. A blank line, nan or NA marks a gap.
+// With --column it's a table, separated by tabs, semicolons, commas or spaces.
 data Options {
   file: cli.FileOrDash?,
   rate: Rate,  // samples per second
+  column: Text?,  // the table's column of samples: a number from 1, or a name in its header
   skip: LineCount = 0,  // lines to pass over at the start
   segment: SegmentLength = 4096,  // samples in each segment
   overlap: Percent = 50,  // how much of a segment the next one shares
@@ -35,6 +38,7 @@ data Options {
 Options is cli.Cli {
   file as "FILE",
   rate as "-r --rate HZ",
+  column as "--column C",
   skip as "--skip N",
   segment as "-n --segment N",
   overlap as "--overlap PERCENT",
@@ -51,6 +55,7 @@ fn Options.settings(self) -> Settings {
 
 const refused: u8 = 1
 const unreadable: u8 = 2
+const wrong_option: u8 = 2
 const output_lost: u8 = 3
 
 // Hands over each line after the skipped ones, with its number in the whole input.
@@ -62,13 +67,26 @@ fn for_each_line<E>(options: Options, handle: fn(Size, [u8]) fails E) {
   })
 }
 
-fn read_record(options: Options) -> Record {
+fn read_bare_column(options: Options) -> Record {
   // No line that was refused is passed over.
   claim if succeeds { Record.add_line never failed }
 
   var recording = Record {}
   for_each_line(options, (line_number, line) => recording.add_line(line_number, line))
   recording
+}
+
+fn read_table(options: Options, choice: Choice) -> Record {
+  claim if succeeds { columns.Reader.add_line never failed }
+
+  var reader = columns.Reader(choice)
+  for_each_line(options, (line_number, line) => reader.add_line(line_number, line))
+  reader.finish()
+}
+
+fn read_record(options: Options) -> Record {
+  column = options.column else return read_bare_column(options)
+  read_table(options, Choice { samples: column })
 }
 
 // A spectrum is only ever taken of the record that was read, by the method and limits that were
@@ -116,6 +134,8 @@ fn main() -> u8 {
   recording = read_record(options) catch e {
     return match e {
       record.BadLine(line) => io.report(refused, "psa: {line}")
+      columns.BadTable(fault) => io.report(refused, "psa: {fault}")
+      columns.BadChoice(fault) => io.report(wrong_option, "psa: {fault}")
       io.Error(reason) => io.report(unreadable, "psa: {reason}")
     }
   }

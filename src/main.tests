@@ -433,3 +433,43 @@ test "another tone near half the rate gets a warning, though it isn't the strong
     with scenarios {
   with_tool(() => expect_golden_report("second_tone_at_edge", short_options))
 }
+
+// The rows are kept several to a line, with a bar after each.
+fn golden_table(name: Str) -> Text {
+  golden_text("{name}_rows.txt").replace("\n", "").replace("|", "\n")
+}
+
+const table_options = "-n 256 -w blackman-harris4 --harmonics 3"
+
+test "a column is read from a table with a preamble and semicolons" with scenarios {
+  with_tool(() => {
+    expect run_command("-r 8000 --skip 3 --column 2 {table_options}", golden_table("semicolons"))
+      == CommandResult { stdout: golden_text("semicolons_report.txt") }
+  })
+}
+
+test "a table whose last row was cut short is refused" with scenarios {
+  with_tool(() => {
+    expect run_command("-r 8000 --column v {table_options}", golden_table("cut_row"))
+      == CommandResult {
+        exit_code: 1,
+        stderr: "psa: line 302 should have as many fields as the first row, 3, but it has 1\n",
+      }
+  })
+}
+
+test "a table that can't be read exits with 1, and a column that can't be chosen with 2"
+    with scenarios {
+  (column, input, exit_code, message) = each(
+    ("v", "# top\n", u8(1), "the table has no rows"),
+    ("v", "t,v\n\"0,1", u8(1), "line 2 has a quote that isn't closed"),
+    ("v", "t,v\n0,1V", u8(1), "line 2 has neither a sample nor a gap in its column: 1V"),
+    ("3", "0,1", u8(2), "the table has no column 3"),
+    ("'CH 3'", "t,v", u8(2), `the table has no column "CH 3"`),
+    ("v", "v,v", u8(2), "the table has more than one column named v"),
+  )
+  with_tool(() => {
+    expect run_command("-r 1 --column {column}", input)
+      == CommandResult { exit_code, stderr: "psa: {message}\n" }
+  })
+}

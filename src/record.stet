@@ -14,7 +14,10 @@ pub BadLine is Shown {
 
 const quoted_bytes = 40
 
-fn parse_sample(word: [u8]) -> F64? {
+// As much of a word as a message shows.
+pub fn quote(word: [u8]) -> Text { word.first_items(quoted_bytes).utf8_lossy() }
+
+pub fn parse_sample(word: [u8]) -> F64? {
   if word.to_float() is some(number) { return number }
   if word.is_empty() or word.equals_no_case_ascii("na") { return F64.nan() }
   word.to_inf_or_nan()
@@ -48,8 +51,7 @@ pub fn Record.add_line(edit self, line_number: Size, line: [u8]) {
 
   word = line.trim()
   if word.starts_with("#") { return }
-  sample = parse_sample(word)
-    else fail BadLine { number: line_number, start: word.first_items(quoted_bytes).utf8_lossy() }
+  sample = parse_sample(word) else fail BadLine { number: line_number, start: quote(word) }
   @samples.push(sample)
 }
 

@@ -1,0 +1,115 @@
+// Reads a table a line at a time, and keeps the column that was asked for.
+import system
+import ./fields { Field, Separator }
+import ./record { Record }
+
+// A column is given by its number, counting from 1, or else by its name.
+pub data Choice { samples: Text }
+
+fn is_name(column: Str) -> Bool { column.is_empty() or not column.bytes.all(b => b.is_digit()) }
+
+fn Choice.has_header(self) -> Bool { is_name(@samples) }
+
+pub type BadChoice = absent(column: Text) | ambiguous(column: Text)
+
+pub BadChoice is Shown {
+  fn text(self) -> LogLine {
+    match self {
+      :absent(column) => "the table has no column {column}"
+      :ambiguous(column) => "the table has more than one column named {column}"
+    }
+  }
+}
+
+pub type BadTable =
+  | no_rows
+  | unclosed_quote(line: Size)
+  | ragged(line: Size, count: Size, expected: Size)
+  | bad_sample(line: Size, start: Text)
+
+pub BadTable is Shown {
+  fn text(self) -> LogLine {
+    match self {
+      :no_rows => "the table has no rows"
+      :unclosed_quote(line) => "line {line} has a quote that isn't closed"
+      :ragged(line, count, expected) =>
+        "line {line} should have as many fields as the first row, {expected}, but it has {count}"
+      :bad_sample(line, start) =>
+        "line {line} has neither a sample nor a gap in its column: {system.unquoted_line(start)}"
+    }
+  }
+}
+
+// Returns the column's index in a row.
+fn locate(column: Str, first_row: [Field]) -> Int {
+  claim if succeeds and not is_name(column) { column.to_int() == result + 1 }
+
+  // The column has just that name, and no other column has it.
+  claim if succeeds and is_name(column) {
+    0 <= result < first_row.size
+      and every at in 0..first_row.size { is_named(first_row[at], column) == (at == result) }
+  }
+
+  if not is_name(column) {
+    if column.to_int() is some(number) and 1 <= number <= first_row.size { return number - 1 }
+    fail BadChoice.absent(column)
+  }
+
+  at = first_row.find_where(field => is_named(field, column)) else fail BadChoice.absent(column)
+  if first_row[at + 1..].any(field => is_named(field, column)) { fail BadChoice.ambiguous(column) }
+  at
+}
+
+// Names are compared as bytes, since a recorder may not write UTF-8.
+fn is_named(field: Field, name: Str) -> Bool { field.unescaped() == system.raw_name_bytes(name) }
+
+// What the first row settles for all the others.
+data Layout { separator: Separator, field_count: Size, samples_at: Int }
+
+fn Layout.new(choice: Choice, line_number: Size, line: [u8]) -> Layout {
+  separator = fields.find_separator(line)
+  row = fields.split(line, separator) else fail BadTable.unclosed_quote(line_number)
+  Layout { separator, field_count: row.size, samples_at: locate(choice.samples, row) }
+}
+
+pub type Reader { choice: Choice, layout: Layout? = none, recording: Record = Record {} }
+
+pub fn Reader.new(take choice: Choice) -> Reader { Reader { choice } }
+
+fn Reader.is_comment(self, line: [u8]) -> Bool {
+  if not line.trim().starts_with("#") { return false }
+
+  // What looks like an indented comment may be a row whose first field is empty.
+  layout = @layout else return true
+  if layout.separator is not :tab or not line.cut('#').0.has('\t') { return true }
+  fields.split(line, :tab)?.size != layout.field_count
+}
+
+pub fn Reader.add_line(edit self, line_number: Size, line: [u8]) {
+  if @is_comment(line) { return }
+  awaits_header = @layout is none and @choice.has_header()
+  if line.trim().is_empty() {
+    if not awaits_header { @recording.samples.push(F64.nan()) }
+    return
+  }
+
+  layout = @layout else Layout(@choice, line_number, line)
+  @layout = layout
+  if not awaits_header { @add_row(layout, line_number, line) }
+}
+
+fn Reader.add_row(edit self, layout: Layout, line_number: Size, line: [u8]) {
+  row = fields.split(line, layout.separator) else fail BadTable.unclosed_quote(line_number)
+  if row.size != layout.field_count {
+    fail BadTable.ragged(line_number, row.size, layout.field_count)
+  }
+
+  word = row[layout.samples_at].text.trim()
+  sample = record.parse_sample(word) else fail BadTable.bad_sample(line_number, record.quote(word))
+  @recording.samples.push(sample)
+}
+
+pub fn Reader.finish(take self) -> Record {
+  if @layout is none { fail BadTable.no_rows }
+  @recording
+}

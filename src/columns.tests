@@ -1,0 +1,51 @@
+// The samples that a table has in this column, with spaces between them.
+fn samples_in(text: Str, column: Str) -> Text {
+  var reader = Reader(Choice { samples: column })
+  for index, line in text.lines() { reader.add_line(index + 1, line) }
+  reader.finish().samples.map(sample => "{sample}").join(" ")
+}
+
+test "a column is found by its number, and then there's no header" {
+  expect samples_in("1,2,3\n4,5,6", "1") == "1 4" and samples_in("1,2,3\n4,5,6", "03") == "3 6"
+  expect samples_in("t,2\n0,1", "1") fails BadTable.bad_sample(1, "t")
+}
+
+test "a column is found by its exact name" {
+  header = `,V,v, "CH2, ""mV""" ,-1,x,x`
+  (name, sample) = each(("", 1), ("V", 2), ("v", 3), (`CH2, "mV"`, 4), ("-1", 5))
+  expect samples_in("{header}\n1,2,3,4,5,6,7", name) == "{sample}"
+}
+
+test "a column that isn't there, or is there twice, is refused" {
+  column = each("0", "4", "99999999999999999999", "T", " t", "1.0")
+  expect samples_in("t,v,v\n1,2,3", column) fails BadChoice.absent(named) and named == column
+  expect samples_in("t,v,\"v\"\n1,2,3", "v") fails BadChoice.ambiguous("v")
+}
+
+test "a sample's field is read as a line is, but it's never a comment" {
+  expect samples_in("a,\nb,NA\nc,\"\"\nd,-inf\ne,\" 1.5 \"", "2") == "NaN NaN NaN -Infinity 1.5"
+  field = each("# 1", "1V", `"1,5"`, `"1"2`, `"1""2"`)
+  expect samples_in("a,1\n# note\nb,{field}", "2") fails BadTable.bad_sample(3, _)
+}
+
+test "a blank line is a missing sample, unless it's before the header" {
+  expect samples_in("\n# top\n \nt\tv\n\n0\t1\n\t\n", "v") == "NaN 1 NaN"
+  expect samples_in("\n# top\n0\t1", "2") == "NaN 1"
+}
+
+test "a row whose first field is empty isn't shifted, or taken for a comment" {
+  expect samples_in("a\tb\t1\n\tb\t2\n\t#7\t3\n\t# note\n # a\tb\t4", "3") == "1 2 3"
+  expect samples_in("a\t1\n\t#N/A", "2") fails BadTable.bad_sample(2, "#N/A")
+}
+
+test "a row with more or fewer fields than the first, or an unclosed quote, is refused" {
+  expect samples_in("v,t\n1,2\n\n3", "v") fails BadTable.ragged(4, 1, 2)
+  expect samples_in("1;2\n3;4;", "1") fails BadTable.ragged(2, 3, 2)
+  expect samples_in("1;2\n3,4", "1") fails BadTable.ragged(2, 1, 2)
+  expect samples_in("1,a\n2,\"b\n3,c\"", "1") fails BadTable.unclosed_quote(2)
+  expect samples_in("# top\nv,\"t", "v") fails BadTable.unclosed_quote(2)
+}
+
+test "a table with no rows is refused" {
+  expect samples_in(each("", "\n\n", "# top"), each("1", "v")) fails BadTable.no_rows
+}
