@@ -3,7 +3,7 @@ import ./bands { Band }
 import ./caveats { Caveat }
 import ./clipping { Limits, PileUp }
 import ./quality { Floor, Ratios }
-import ./record { ZeroRuns }
+import ./record { Record, ZeroRuns }
 import ./tones { Budget, Tones }
 import ./units { Axis, Rate }
 import ./welch { Method, Spectrum }
@@ -27,16 +27,21 @@ pub data Survey {
   zero_runs: ZeroRuns?,
 }
 
-pub fn survey(samples: [F64], clip: clipping.Rule) -> Survey {
+pub fn survey(recording: Record, clip: clipping.Rule) -> Survey {
+  samples = recording.samples
   limits = clip.limits_for(samples)
+  zero_runs = if limits.clips(0.0) { none } else { record.find_zero_runs(samples) }
   Survey {
-    samples: samples.size,
+    samples: samples.size + recording.omitted(),
     gaps: record.count_gaps(samples),
-    missing: record.count_missing(samples),
+    missing: record.count_missing(samples) + recording.omitted(),
     limits,
     clipped: samples.count(sample => limits.clips(sample)),
     suspicions: clip.suspicions(samples, limits),
-    zero_runs: if limits.clips(0.0) { none } else { record.find_zero_runs(samples) },
+    zero_runs: zero_runs.map(runs => ZeroRuns {
+      ..runs,
+      first: runs.first + recording.omitted_before(runs.first),
+    }),
   }
 }
 
@@ -50,7 +55,7 @@ pub data Analysis {
   warnings: List<Caveat>,
 }
 
-pub fn analyze(samples: [F64], limits: Limits, settings: Settings) -> Analysis {
+pub fn analyze(recording: Record, limits: Limits, settings: Settings) -> Analysis {
   // The four shares that are reported have no bin in common, and leave none out.
   claim if succeeds {
     every bin: Int {
@@ -84,7 +89,7 @@ pub fn analyze(samples: [F64], limits: Limits, settings: Settings) -> Analysis {
 
   claim if fails { welch.estimate failed _ }
 
-  spectrum = welch.estimate(samples, limits, settings.method)
+  spectrum = welch.estimate(recording.samples, limits, settings.method, recording.omitted())
   axis = Axis { rate: settings.rate, length: spectrum.length() }
   found = tones.measure(spectrum, settings.highest_order)
   budget = tones.budget(spectrum, found.split)

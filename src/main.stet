@@ -91,7 +91,7 @@ fn read_record(options: Options) -> Record {
 
 // A spectrum is only ever taken of the record that was read, by the method and limits that were
 // asked for.
-claim before welch.estimate(samples, limits, method) {
+claim before welch.estimate(samples, limits, method, _) {
   any cli.read<Options>(_, _, _, _, _) returned options {
     method.window == options.window
       and method.shape == Shape.overlapping(options.segment, options.overlap)
@@ -99,7 +99,7 @@ claim before welch.estimate(samples, limits, method) {
   }
 }
 
-claim before welch.estimate(samples, _, _) {
+claim before welch.estimate(samples, _, _, _) {
   any read_record returned recording { identical(samples, recording.samples) }
 }
 
@@ -113,7 +113,7 @@ claim before report.render(_, found, settings) {
 
 // A report is told of a run of zeros exactly when the record has one, and 0 isn't clipped.
 claim before report.render(survey, _, _) {
-  any welch.estimate(samples, limits, _) returned _ {
+  any welch.estimate(samples, limits, _, _) returned _ {
     (survey.zero_runs is not none) == (record.has_zero_run(samples) and not limits.clips(0.0))
   }
 }
@@ -141,8 +141,8 @@ fn main() -> u8 {
   }
 
   settings = options.settings()
-  survey = analysis.survey(recording.samples, settings.clip)
-  found = analysis.analyze(recording.samples, survey.limits, settings) catch e {
+  survey = analysis.survey(recording, settings.clip)
+  found = analysis.analyze(recording, survey.limits, settings) catch e {
     // The user needs to know whether gaps or clipping were to blame, and which limits were used.
     if e is segments.Refusal(:no_clean_stretch(_)) {
       io.print_error(report.record_section(survey, settings).trim_end())

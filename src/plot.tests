@@ -3,6 +3,7 @@ import ./clipping { Limits }
 import ./segments { Shape }
 import ./signals { Sine, signal }
 import ./welch { Method }
+import ./record
 
 test "a narrow tone keeps its height, in just one column" {
   var power = List.filled(2049, 1.0)
@@ -31,7 +32,11 @@ fn marks_of(cycles: F64, orders: [Int]) -> List<Text> {
   sines = orders.map(order => Sine { cycles: F64(order) * cycles, amplitude: 1.0 / F64(order) })
   method = Method { shape: Shape.overlapping(4096, 0), window: :hann }
   settings = Settings { rate: 1.0, method, clip: :guess, highest_order: 10, bands: [] }
-  found = analysis.analyze(signal(4096, sines, noise: 1e-3), Limits {}, settings)
+  found = analysis.analyze(
+    record.Record { samples: signal(4096, sines, noise: 1e-3) },
+    Limits {},
+    settings,
+  )
   marks(found).words().map(word => "{word}")
 }
 

@@ -2,7 +2,18 @@
 import system
 
 // A missing sample is kept as NaN, so that it holds its place and a sample takes just 8 bytes.
-pub data Record { samples: List<F64> = [] }
+pub data Record { samples: List<F64> = [], omissions: List<Omission> = [] }
+
+// A dropout may last for weeks, so just one of its missing samples is kept, at index `at`. `count`
+// more are left out after it.
+pub data Omission { at: Size, count: Size }
+
+// How many samples are left out ahead of the one that's kept at this index.
+pub fn Record.omitted_before(self, index: Int) -> Size {
+  @omissions.sum(omission => if omission.at < index { omission.count } else { 0 })
+}
+
+pub fn Record.omitted(self) -> Size { @omitted_before(@samples.size) }
 
 pub data BadLine { number: Size, start: Text }
 

@@ -1,5 +1,6 @@
 import random
 import ./clipping { Limits, Rule }
+import ./record { Omission, Record }
 import ./segments { Shape }
 import ./signals { Sine, is_within, signal }
 import ./welch { Method }
@@ -13,8 +14,8 @@ fn expect_sound_report(samples: [F64], length: Length, window: Window, highest_o
   method = Method { shape: Shape.overlapping(length, 50), window }
   rate = each(1e-30, 44100.0, 1e30)
   settings = Settings { rate, method, clip: :given(clipping.Limits {}), highest_order, bands: [] }
-  survey = analysis.survey(samples, settings.clip)
-  found = analysis.analyze(samples, survey.limits, settings) catch _ {
+  survey = analysis.survey(Record { samples }, settings.clip)
+  found = analysis.analyze(Record { samples }, survey.limits, settings) catch _ {
     expect samples.any(sample => sample != 0.0 and not (1e-100 <= sample.abs() <= 1e100))
     return
   }
@@ -64,8 +65,8 @@ test "a record whose one large sample is tapered away is still reported" {
 fn report_of(samples: [F64], clip: Rule, length: Size = 16, highest_order: Size = 1) -> Text? {
   method = Method { shape: Shape.overlapping(length, 50), window: :hann }
   settings = Settings { rate: 1.0, method, clip, highest_order, bands: [] }
-  survey = analysis.survey(samples, clip)
-  found = analysis.analyze(samples, survey.limits, settings) catch _ { return none }
+  survey = analysis.survey(Record { samples }, clip)
+  found = analysis.analyze(Record { samples }, survey.limits, settings) catch _ { return none }
   render(survey, found, settings)
 }
 
@@ -232,4 +233,42 @@ test "THD is true or warned of, and warned of exactly when a harmonic's row has 
     row = report.lines().first_where(line => line.starts_with("THD ")) else panic("it has THD")
     expect row.words().get(1)?.to_float() is some(thd) and is_within(thd, -20.0, 0.5)
   }
+}
+
+// The report, or else the refusal and what the record holds.
+fn outcome_of(recording: Record, clip: Rule) -> Text {
+  method = Method { shape: Shape.overlapping(16, 50), window: :hann }
+  settings = Settings { rate: 1.0, method, clip, highest_order: 2, bands: [] }
+  survey = analysis.survey(recording, clip)
+  found = analysis.analyze(recording, survey.limits, settings) catch e {
+    return "{record_section(survey, settings)}{e}"
+  }
+
+  render(survey, found, settings)
+}
+
+type PartSize = Size where 1 <= it <= 24
+type Part = noise(PartSize) | zeros(PartSize) | flat(PartSize) | dropout(PartSize)
+
+test "a dropout that's kept as one sample is reported as if all were there" (parts: List<Part>) {
+  var whole = Record {}, shortened = Record {}
+  for part in parts {
+    samples = match part {
+      :noise(size) => signal(size, [], noise: 0.1)
+      :zeros(size) => List.filled(size, 0.0)
+      :flat(size) => List.filled(size, 1.0)
+      :dropout(size) => List.filled(size, F64.nan())
+    }
+
+    whole.samples.extend(samples)
+    if part is :dropout(size) {
+      shortened.omissions.push(Omission { at: shortened.samples.size, count: size - 1 })
+      shortened.samples.push(F64.nan())
+    } else {
+      shortened.samples.extend(samples)
+    }
+  }
+
+  clip = each(Rule.guess, Rule.given(Limits {}))
+  expect outcome_of(shortened, clip) == outcome_of(whole, clip)
 }

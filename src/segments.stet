@@ -45,8 +45,9 @@ spec fn is_taken(starts: [Int], hop: Int, start: Int) -> Bool {
   any taken in starts { taken <= start < taken + hop }
 }
 
-// Returns where each segment starts. They begin afresh right after each bad sample.
-pub fn place(samples: [F64], limits: Limits, shape: Shape) -> List<Int> {
+// Returns where each segment starts. They begin afresh right after each bad sample. `omitted`
+// is how many more missing samples the record has, in the gaps that `samples` shows.
+pub fn place(samples: [F64], limits: Limits, shape: Shape, omitted: Size = 0) -> List<Int> {
   // No segment spans a gap or includes a clipped sample.
   claim if succeeds {
     every start in result { is_clean(samples, limits, start, shape.length) }
@@ -65,13 +66,14 @@ pub fn place(samples: [F64], limits: Limits, shape: Shape) -> List<Int> {
   }
 
   // A record is refused if it's too short, and otherwise only if no segment fits.
-  claim if samples.size < shape.length { fails :too_short(_, _) }
+  claim (fails :too_short(_, _)) == (samples.size + omitted < shape.length)
   claim if succeeds { result.size >= 1 }
   claim if fails {
     every start in 0..samples.size { not is_clean(samples, limits, start, shape.length) }
   }
 
-  if samples.size < shape.length { fail Refusal.too_short(samples.size, shape.length) }
+  size = samples.size + omitted
+  if size < shape.length { fail Refusal.too_short(size, shape.length) }
 
   var starts = List<Int>(), next = 0
   for at, sample in samples {

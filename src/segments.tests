@@ -35,6 +35,11 @@ test "one segment is enough, and less is refused" {
   expect place(samples_of("..._...^..."), limits, half_overlap) fails :no_clean_stretch(4)
 }
 
+test "missing samples that were left out count toward the record's length" {
+  expect place(samples_of("._"), limits, half_overlap, omitted: 1) fails :too_short(3, 4)
+  expect place(samples_of("._"), limits, half_overlap, omitted: 2) fails :no_clean_stretch(4)
+}
+
 test "the count is the sum of Welch's count for each stretch" (
   stretches: List<u8>,
   overlap: Percent,

@@ -100,7 +100,8 @@ pub spec fn is_out_of_scale(sample: F64) -> Bool {
   sample.abs() > 1e100 or 0.0 < sample.abs() < 1e-100
 }
 
-pub fn estimate(samples: [F64], limits: Limits, method: Method) -> Spectrum {
+// `omitted` is as for `segments.place`.
+pub fn estimate(samples: [F64], limits: Limits, method: Method, omitted: Size = 0) -> Spectrum {
   // Whatever is averaged is a whole segment, with no missing or clipped sample.
   claim before Totals.add(_, segment) {
     segment.size == method.shape.length
@@ -115,14 +116,14 @@ pub fn estimate(samples: [F64], limits: Limits, method: Method) -> Spectrum {
 
   // The segments that were placed are averaged in turn, so none stands in for another.
   claim before Totals.add(_, segment) {
-    start = segments.place(samples, limits, method.shape)[Totals.add.calls.size]
+    start = segments.place(samples, limits, method.shape, omitted)[Totals.add.calls.size]
     identical(segment, samples[start..start + method.shape.length])
   }
 
   // The stated count is the number that were averaged, which is all that were placed.
   claim if succeeds { result.segment_count == Totals.add.calls.size }
   claim if succeeds {
-    result.segment_count == segments.place(samples, limits, method.shape).size
+    result.segment_count == segments.place(samples, limits, method.shape, omitted).size
   }
 
   claim if succeeds {
@@ -145,7 +146,7 @@ pub fn estimate(samples: [F64], limits: Limits, method: Method) -> Spectrum {
   }
 
   length = method.shape.length
-  starts = segments.place(samples, limits, method.shape)
+  starts = segments.place(samples, limits, method.shape, omitted)
   weights = method.window.weights(length)
   mean = average_sample(samples, starts, weights)
   var totals = Totals(weights, mean, method.window.reach())
