@@ -2,6 +2,7 @@
 import math
 import sorted
 import ./decimals { Number }
+import ./record { Omission, Record }
 import ./units { Rate }
 
 pub table Unit | seconds: F64 {
@@ -17,6 +18,7 @@ pub type BadTimes =
   | short_step(line: Size, step: F64, usual: F64)
   | rate_out_of_range(measured: F64)
   | wrong_rate(given: F64, measured: F64)
+  | too_long
 
 pub BadTimes is Shown {
   fn text(self) -> LogLine {
@@ -29,6 +31,7 @@ pub BadTimes is Shown {
         "the times give a rate of {measured} Hz, and it must be from 1e-30 to 1e30"
       :wrong_rate(given, measured) =>
         "--rate is {given} Hz, which is over 1% away from the {measured} Hz that the times give"
+      :too_long => "with its dropouts, the record has over 10^15 samples"
     }
   }
 }
@@ -101,4 +104,51 @@ pub fn Timeline.find_pace(self, unit: Unit, given_rate: Rate?) -> Pace {
   rate = given_rate else measured
   if not is_within_one_percent(rate, measured) { fail BadTimes.wrong_rate(rate, measured) }
   Pace { rate, longest_step, unit }
+}
+
+const max_samples = 1_000_000_000_000_000
+
+fn Pace.count_missing(self, dropout: F64) -> Int {
+  seconds = decimals.product(dropout, @unit.seconds)
+  missing = max(decimals.product(seconds, @rate).round() - 1.0, 1.0)
+  missing.to_int(1, max_samples) else fail BadTimes.too_long
+}
+
+// Where a row's sample belongs, if each dropout before it takes one place.
+spec fn place_of(row: Int, steps: [F64], pace: Pace) -> Int {
+  row + steps[..row].count(step => step > pace.longest_step)
+}
+
+// Makes a record of the rows' samples, with a gap for each dropout.
+pub fn with_dropouts(samples: [F64], steps: [F64], pace: Pace) -> Record {
+  require samples.size == steps.size + 1
+
+  // Every row's sample is kept, in order, and a dropout takes one place however long it is.
+  claim if succeeds {
+    result.samples.size == place_of(steps.size, steps, pace) + 1 and every row in 0..samples.size {
+      identical(result.samples[place_of(row, steps, pace)], samples[row])
+    }
+  }
+
+  // A missing sample parts the rows on either side of a dropout, so no segment can span it.
+  claim if succeeds {
+    every row in 0..steps.size {
+      if steps[row] > pace.longest_step { result.samples[place_of(row, steps, pace) + 1].is_nan() }
+    }
+  }
+
+  var recording = Record { samples: [samples[0]] }, size = samples.size
+  for row, step in steps {
+    if step > pace.longest_step {
+      missing = pace.count_missing(step)
+      size += missing
+      if size > max_samples { fail BadTimes.too_long }
+      recording.omissions.push(Omission { at: recording.samples.size, count: missing - 1 })
+      recording.samples.push(F64.nan())
+    }
+
+    recording.samples.push(samples[row + 1])
+  }
+
+  recording
 }

@@ -53,3 +53,37 @@ test "a measured rate has to be in --rate's range, even if one is given" {
   expect rate_of(times) fails :rate_out_of_range(_)
   expect rate_of(times, given: 1e30) fails :rate_out_of_range(_)
 }
+
+// The samples are 1, 2, 3 and so on.
+fn record_of(times: Str, unit: Unit = :s, given: Rate? = none) -> Record {
+  timeline = timeline_of(times)
+  samples = List.filled_by(timeline.steps.size + 1, row => F64(row + 1))
+  with_dropouts(samples, timeline.steps, timeline.find_pace(unit, given))
+}
+
+fn missing_in(times: Str, unit: Unit = :s, given: Rate? = none) -> Int {
+  recording = record_of(times, unit, given)
+  record.count_missing(recording.samples) + recording.omitted()
+}
+
+test "a dropout takes one place, however long it is" {
+  recording = record_of("0 2 3 4 5 1000000005")
+  expect "{recording.samples}" == "[1, NaN, 2, 3, 4, 5, NaN, 6]"
+  expect recording.omissions
+    == [Omission { at: 1, count: 0 }, Omission { at: 6, count: 999_999_998 }]
+}
+
+test "a dropout lacks its seconds times the rate in use, rounded, less one" {
+  expect missing_in("0.2 0.4 0.6 0.9") == 0 and missing_in("0.2 0.4 0.6 0.900001") == 1
+  expect missing_in("0.1 0.2 0.3 0.549") == 1 and missing_in("0.1 0.2 0.3 0.55") == 2
+  expect missing_in("0 1 2 1002", :ms) == 999
+  expect missing_in("0 1 2 1002", :ms, given: 1010.0) == 1009
+}
+
+test "a dropout lacks at least one sample" { expect missing_in("0 1 2 3.501", given: 0.99) == 1 }
+
+test "a record may have 10^15 samples, and no more" {
+  expect missing_in("1 2 3 1e15") == 999_999_999_999_996
+  times = each("0 1 2 1e15", "0 1 2 6e14 12e14", "0 1 2 1e300", "-3 -2 -1 1.7e308")
+  expect record_of(times) fails :too_long
+}
