@@ -1,22 +1,27 @@
 // Reads a table a line at a time, and keeps the column that was asked for.
 import system
+import ./decimals
 import ./fields { Field, Separator }
-import ./record { Record }
+import ./record
+import ./timing { Timeline }
 
 // A column is given by its number, counting from 1, or else by its name.
-pub data Choice { samples: Text }
+pub data Choice { samples: Text, times: Text? = none }
 
 fn is_name(column: Str) -> Bool { column.is_empty() or not column.bytes.all(b => b.is_digit()) }
 
-fn Choice.has_header(self) -> Bool { is_name(@samples) }
+fn Choice.has_header(self) -> Bool {
+  is_name(@samples) or (@times is some(times) and is_name(times))
+}
 
-pub type BadChoice = absent(column: Text) | ambiguous(column: Text)
+pub type BadChoice = absent(column: Text) | ambiguous(column: Text) | same_for_both
 
 pub BadChoice is Shown {
   fn text(self) -> LogLine {
     match self {
       :absent(column) => "the table has no column {column}"
       :ambiguous(column) => "the table has more than one column named {column}"
+      :same_for_both => "--column and --time can't be the same column"
     }
   }
 }
@@ -26,6 +31,7 @@ pub type BadTable =
   | unclosed_quote(line: Size)
   | ragged(line: Size, count: Size, expected: Size)
   | bad_sample(line: Size, start: Text)
+  | bad_time(line: Size, start: Text)
 
 pub BadTable is Shown {
   fn text(self) -> LogLine {
@@ -36,6 +42,8 @@ pub BadTable is Shown {
         "line {line} should have as many fields as the first row, {expected}, but it has {count}"
       :bad_sample(line, start) =>
         "line {line} has neither a sample nor a gap in its column: {system.unquoted_line(start)}"
+      :bad_time(line, start) =>
+        "line {line} has a time that isn't a finite number: {system.unquoted_line(start)}"
     }
   }
 }
@@ -64,15 +72,21 @@ fn locate(column: Str, first_row: [Field]) -> Int {
 fn is_named(field: Field, name: Str) -> Bool { field.unescaped() == system.raw_name_bytes(name) }
 
 // What the first row settles for all the others.
-data Layout { separator: Separator, field_count: Size, samples_at: Int }
+data Layout { separator: Separator, field_count: Size, samples_at: Int, times_at: Int? }
 
 fn Layout.new(choice: Choice, line_number: Size, line: [u8]) -> Layout {
   separator = fields.find_separator(line)
   row = fields.split(line, separator) else fail BadTable.unclosed_quote(line_number)
-  Layout { separator, field_count: row.size, samples_at: locate(choice.samples, row) }
+  samples_at = locate(choice.samples, row)
+  times_at = choice.times.map(times => locate(times, row))
+  if times_at == samples_at { fail BadChoice.same_for_both }
+  Layout { separator, field_count: row.size, samples_at, times_at }
 }
 
-pub type Reader { choice: Choice, layout: Layout? = none, recording: Record = Record {} }
+// If there's a column of times, each sample has its time in `timeline`.
+pub data Contents { samples: List<F64> = [], timeline: Timeline = Timeline() }
+
+pub type Reader { choice: Choice, layout: Layout? = none, contents: Contents = Contents {} }
 
 pub fn Reader.new(take choice: Choice) -> Reader { Reader { choice } }
 
@@ -89,7 +103,7 @@ pub fn Reader.add_line(edit self, line_number: Size, line: [u8]) {
   if @is_comment(line) { return }
   awaits_header = @layout is none and @choice.has_header()
   if line.trim().is_empty() {
-    if not awaits_header { @recording.samples.push(F64.nan()) }
+    if not awaits_header and @choice.times is none { @contents.samples.push(F64.nan()) }
     return
   }
 
@@ -106,10 +120,16 @@ fn Reader.add_row(edit self, layout: Layout, line_number: Size, line: [u8]) {
 
   word = row[layout.samples_at].text.trim()
   sample = record.parse_sample(word) else fail BadTable.bad_sample(line_number, record.quote(word))
-  @recording.samples.push(sample)
+  if layout.times_at is some(at) {
+    text = row[at].text.trim()
+    time = decimals.read(text) else fail BadTable.bad_time(line_number, record.quote(text))
+    @contents.timeline.add(line_number, time)
+  }
+
+  @contents.samples.push(sample)
 }
 
-pub fn Reader.finish(take self) -> Record {
+pub fn Reader.finish(take self) -> Contents {
   if @layout is none { fail BadTable.no_rows }
-  @recording
+  @contents
 }

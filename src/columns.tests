@@ -1,8 +1,12 @@
+fn contents_of(text: Str, choice: Choice) -> Contents {
+  var reader = Reader(choice)
+  for index, line in text.lines() { reader.add_line(index + 1, line) }
+  reader.finish()
+}
+
 // The samples that a table has in this column, with spaces between them.
 fn samples_in(text: Str, column: Str) -> Text {
-  var reader = Reader(Choice { samples: column })
-  for index, line in text.lines() { reader.add_line(index + 1, line) }
-  reader.finish().samples.map(sample => "{sample}").join(" ")
+  contents_of(text, Choice { samples: column }).samples.map(sample => "{sample}").join(" ")
 }
 
 test "a column is found by its number, and then there's no header" {
@@ -48,4 +52,28 @@ test "a row with more or fewer fields than the first, or an unclosed quote, is r
 
 test "a table with no rows is refused" {
   expect samples_in(each("", "\n\n", "# top"), each("1", "v")) fails BadTable.no_rows
+}
+
+test "the first row is a header if either column is given by its name" {
+  (samples, times) = each(("v", "t"), ("v", "2"), ("1", "t"))
+  contents = contents_of("v,t\n7,-1\n8,\" 0.5\"", Choice { samples, times })
+  expect contents.samples == [7.0, 8.0] and contents.timeline.steps == [1.5]
+}
+
+test "with times, a blank line is nothing, but a row with a missing sample has its steps" {
+  contents = contents_of("\n0,7\n\n1,\n3,8\n\n", Choice { samples: "2", times: "1" })
+  expect "{contents.samples}" == "[7, NaN, 8]" and contents.timeline.steps == [1.0, 2.0]
+}
+
+test "a time that isn't a finite number is refused, even if its sample is missing" {
+  time = each("", "nan", "NA", "inf", "1e999", "12:30", "# 1")
+  expect contents_of("7,0\n,{time}", Choice { samples: "1", times: "2" }) fails BadTable.bad_time(
+    2,
+    _,
+  )
+}
+
+test "one column can't be both, however it's given" {
+  (samples, times) = each(("v", "v"), ("v", "2"), ("2", "v"), ("2", "02"))
+  expect contents_of("t,v", Choice { samples, times }) fails BadChoice.same_for_both
 }

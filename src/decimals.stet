@@ -34,9 +34,10 @@ pub fn read(word: [u8]) -> Number? {
   number
 }
 
-fn to_float(take number: Number) -> F64 {
-  while number.digits.abs() > Int.max_value() { number.drop_digit() }
-  F64.from_decimal(Int(number.digits), number.exponent)
+fn to_float(number: Number) -> F64 {
+  var short = number
+  while short.digits.abs() > Int.max_value() { short.drop_digit() }
+  F64.from_decimal(Int(short.digits), short.exponent)
 }
 
 // Subtracts first, and only then rounds to a float.

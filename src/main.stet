@@ -81,7 +81,7 @@ fn read_table(options: Options, choice: Choice) -> Record {
 
   var reader = columns.Reader(choice)
   for_each_line(options, (line_number, line) => reader.add_line(line_number, line))
-  reader.finish()
+  Record { samples: reader.finish().samples }
 }
 
 fn read_record(options: Options) -> Record {
