@@ -8,6 +8,7 @@ import ./columns { Choice }
 import ./record { Record }
 import ./report
 import ./segments { Percent, Shape }
+import ./timing
 import ./units { Rate }
 import ./welch { Method }
 import ./window { Window }
@@ -22,8 +23,10 @@ type LineCount = Int where 0 <= it
 // With --column it's a table, separated by tabs, semicolons, commas or spaces.
 data Options {
   file: cli.FileOrDash?,
-  rate: Rate,  // samples per second
+  rate: Rate?,  // samples per second, which is needed unless there's --time
   column: Text?,  // the table's column of samples: a number from 1, or a name in its header
+  time: Text?,  // the table's column of times, which give its rate and its dropouts
+  time_unit: timing.Unit?,  // the unit of those times, if it isn't s
   skip: LineCount = 0,  // lines to pass over at the start
   segment: SegmentLength = 4096,  // samples in each segment
   overlap: Percent = 50,  // how much of a segment the next one shares
@@ -32,13 +35,21 @@ data Options {
   harmonics: Order = 10,  // the highest harmonic to measure
   bands: List<Band>,  // a band to add up, in Hz, in place of the octaves
 }
-  where harmonics <= segment, "--harmonics can't be above --segment",
-    bands.all(band => band.high <= rate / 2.0), "--band can't go above half the rate"
+  where rate is not none or time is not none, "--rate is needed",
+    time is none or column is not none, "--time needs --column",
+    time is none or time != column, "--column and --time can't be the same column",
+    time_unit is none or time is not none, "--time-unit needs --time",
+    harmonics <= segment, "--harmonics can't be above --segment",
+    rate is not some(given) or bands_fit(bands, given), "--band can't go above half the rate"
+
+fn bands_fit(bands: [Band], rate: Rate) -> Bool { bands.all(band => band.high <= rate / 2.0) }
 
 Options is cli.Cli {
   file as "FILE",
   rate as "-r --rate HZ",
   column as "--column C",
+  time as "--time C",
+  time_unit as "--time-unit",
   skip as "--skip N",
   segment as "-n --segment N",
   overlap as "--overlap PERCENT",
@@ -48,9 +59,9 @@ Options is cli.Cli {
   bands as "-b --band LOW:HIGH"
 }
 
-fn Options.settings(self) -> Settings {
+fn Options.settings(self, rate: Rate) -> Settings {
   method = Method { shape: Shape.overlapping(@segment, @overlap), window: @window }
-  Settings { rate: @rate, method, clip: @clip, highest_order: @harmonics, bands: @bands }
+  Settings { rate, method, clip: @clip, highest_order: @harmonics, bands: @bands }
 }
 
 const refused: u8 = 1
@@ -76,17 +87,37 @@ fn read_bare_column(options: Options) -> Record {
   recording
 }
 
-fn read_table(options: Options, choice: Choice) -> Record {
+fn read_table(options: Options, choice: Choice) -> columns.Contents {
   claim if succeeds { columns.Reader.add_line never failed }
 
   var reader = columns.Reader(choice)
   for_each_line(options, (line_number, line) => reader.add_line(line_number, line))
-  Record { samples: reader.finish().samples }
+  reader.finish()
 }
 
-fn read_record(options: Options) -> Record {
-  column = options.column else return read_bare_column(options)
-  read_table(options, Choice { samples: column })
+// A record, and the rate that's in use for it.
+data Input { recording: Record, rate: Rate }
+
+data BandTooHigh { rate: Rate }
+
+fn read_timed_table(options: Options, choice: Choice) -> Input {
+  contents = read_table(options, choice)
+  pace = contents.timeline.find_pace(options.time_unit else :s, options.rate)
+  if not bands_fit(options.bands, pace.rate) { fail BandTooHigh { rate: pace.rate } }
+  recording = timing.with_dropouts(contents.samples, contents.timeline.steps, pace)
+  Input { recording, rate: pace.rate }
+}
+
+fn read_record(options: Options) -> Input {
+  choice = options.column.map(samples => Choice { samples, times: options.time })
+  if choice is some(timed) and timed.times is not none { return read_timed_table(options, timed) }
+  rate = options.rate else panic("the options have a rate unless they have times")
+  recording = match choice {
+    some(untimed) => Record { samples: read_table(options, untimed).samples }
+    none => read_bare_column(options)
+  }
+
+  Input { recording, rate }
 }
 
 // A spectrum is only ever taken of the record that was read, by the method and limits that were
@@ -100,7 +131,7 @@ claim before welch.estimate(samples, limits, method, _) {
 }
 
 claim before welch.estimate(samples, _, _, _) {
-  any read_record returned recording { identical(samples, recording.samples) }
+  any read_record returned input { identical(samples, input.recording.samples) }
 }
 
 // The report is of every harmonic and every band that was asked for.
@@ -131,16 +162,19 @@ fn main() -> u8 {
   claim (result == 0) == (io.write_stdout returned _)
 
   options = cli.read<Options>("psa") catch e { return cli.report(e) }
-  recording = read_record(options) catch e {
+  Input { recording, rate } = read_record(options) catch e {
     return match e {
       record.BadLine(line) => io.report(refused, "psa: {line}")
       columns.BadTable(fault) => io.report(refused, "psa: {fault}")
+      timing.BadTimes(fault) => io.report(refused, "psa: {fault}")
+      BandTooHigh(fault) =>
+        io.report(wrong_option, "psa: --band can't go above half the rate of {fault.rate} Hz")
       columns.BadChoice(fault) => io.report(wrong_option, "psa: {fault}")
       io.Error(reason) => io.report(unreadable, "psa: {reason}")
     }
   }
 
-  settings = options.settings()
+  settings = options.settings(rate)
   survey = analysis.survey(recording, settings.clip)
   found = analysis.analyze(recording, survey.limits, settings) catch e {
     // The user needs to know whether gaps or clipping were to blame, and which limits were used.

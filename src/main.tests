@@ -61,6 +61,13 @@ test "an option that is missing or out of range is refused" with scenarios {
     "-r 1 --overlap 100",
     "-r 1 -c 0",
     "-r 1 --skip -1",
+    "--column 1",
+    "--time 1",
+    "-r 1 --time 1",
+    "--column 1 --time 1",
+    "-r 1 --column 1 --time-unit s",
+    "--column 1 --time 2 --time-unit h",
+    "-r 100 --column 1 --time 2 -b 10:51",
   )
   with_tool(() => {
     outcome = run_command(arguments)
@@ -472,4 +479,78 @@ test "a table that can't be read exits with 1, and a column that can't be chosen
     expect run_command("-r 1 --column {column}", input)
       == CommandResult { exit_code, stderr: "psa: {message}\n" }
   })
+}
+
+test "a table's times give its rate and its dropouts" with scenarios {
+  (name, options) = each(
+    ("scope", "--time 'Time (s)' --column 'CH2, mV' table"),
+    ("milliseconds", "--column 1 --time 2 --time-unit ms -b 0:1500"),
+    ("long_pause", "-r 8000 --time t --time-unit us --column v table"),
+  )
+  with_tool(() => {
+    scenarios.write_file("table", golden_table(name))
+    input = if options.ends_with("table") { "" } else { golden_table(name) }
+    expect run_command("{table_options} {options}", input)
+      == CommandResult { stdout: golden_text("{name}_report.txt") }
+  })
+}
+
+fn expect_refusal(options: Str, input: Str, exit_code: u8, message: Str) {
+  expect run_command(options, input) == CommandResult { exit_code, stderr: "psa: {message}\n" }
+}
+
+test "a short step, a rate that the times belie and an unknown column are refused" with scenarios {
+  with_tool(() => {
+    expect_refusal(
+      "--time t --column v {table_options}",
+      golden_table("short_step"),
+      1,
+      "line 283 comes after a step of 0.00005, which is under two-thirds of the usual 0.000125",
+    )
+    expect_refusal(
+      "-r 8100 --time t --column v {table_options}",
+      golden_table("wrong_rate"),
+      1,
+      "--rate is 8100 Hz, which is over 1% away from the 8000 Hz that the times give",
+    )
+    expect_refusal(
+      "--time t --column CH3 {table_options}",
+      golden_table("no_such_column"),
+      2,
+      "the table has no column CH3",
+    )
+  })
+}
+
+test "times that can't be used exit with 1" with scenarios {
+  (rows, message) = each(
+    ("", "times need at least two rows of samples"),
+    ("0,1", "times need at least two rows of samples"),
+    ("0,1\nnoon,1", "line 4 has a time that isn't a finite number: noon"),
+    ("0,1\n\n# again\n0,1", "line 6 has a time that isn't above the one before"),
+    ("0,1\n1e-31,1", "the times give a rate of 1e+31 Hz, and it must be from 1e-30 to 1e30"),
+    ("0,1\n1,1\n1e15,1", "with its dropouts, the record has over 10^15 samples"),
+    (
+      "0,1\n1,1\n14,1",
+      "the record is shorter than one segment: it has 15 of the 16 samples needed",
+    ),
+  )
+  with_tool(
+    () => expect_refusal("-n 16 --skip 1 --time t --column v", "x\nt,v\n{rows}", 1, message)
+  )
+}
+
+test "a band can't go above half the rate in use" with scenarios {
+  samples = signal(16, [], noise: 0.1)
+  rows = List.filled_by(16, n => "{n} {samples[n]}\n").join("")
+  options = "-n 16 --time 1 --time-unit ms --column 2"
+  with_tool(() => {
+    expect run_command("{options} -b 0:500", rows).exit_code == 0
+    expect run_command("{options} -b 0:501 -r 1002", rows).exit_code == 0
+    expect_refusal("{options} -b 0:501", rows, 2, "--band can't go above half the rate of 1000 Hz")
+  })
+}
+
+test "without times, a missing rate is reported as such" with scenarios {
+  with_tool(() => expect_refusal("", "", 2, "--rate is needed (see --help)"))
 }
