@@ -1,5 +1,6 @@
 #!/bin/sh
-# Runs the built program, $PROGRAM, on the example recording and on one of ten million samples.
+# Runs the built program, $PROGRAM, on the example recording and on one of ten million samples,
+# and then on a table of a million rows.
 set -eu
 
 recording="$(dirname "$0")/../examples/recording.sh"
@@ -32,6 +33,17 @@ sh "$recording" 21 > long
 for _ in 1 2 3 4 5 6 7 8 9 10; do cat long; done | "$PROGRAM" --rate 48000 > out
 expect_line 'Record 10,080,000 samples'
 expect_line 'Segments 4,198 averaged'
+expect_tones
+
+sh "$(dirname "$0")/../examples/table.sh" 21 > table
+"$PROGRAM" --skip 1 --time 'Time (s)' --column Volts table > out
+"$PROGRAM" --rate 48000 long | cmp - out
+
+# A pause of six centuries makes it as long as a record can be.
+echo 20833333333.3333125,0 >> table
+"$PROGRAM" --skip 1 --time 'Time (s)' --column Volts table > out
+expect_line 'Record 1,000,000,000,000,000 samples at 48000 Hz'
+expect_line 'Gaps 22, with 999,999,998,994,099 samples missing'
 expect_tones
 
 code=0
