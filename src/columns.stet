@@ -75,6 +75,13 @@ fn is_named(field: Field, name: Str) -> Bool { field.unescaped() == system.raw_n
 data Layout { separator: Separator, field_count: Size, samples_at: Int, times_at: Int? }
 
 fn Layout.new(choice: Choice, line_number: Size, line: [u8]) -> Layout {
+  claim if succeeds {
+    fields.split(line, result.separator) is some(first_row)
+      and result.field_count == first_row.size
+      and result.samples_at == locate(choice.samples, first_row)
+      and result.times_at == choice.times.map(times => locate(times, first_row))
+  }
+
   separator = fields.find_separator(line)
   row = fields.split(line, separator) else fail BadTable.unclosed_quote(line_number)
   samples_at = locate(choice.samples, row)
@@ -90,7 +97,16 @@ pub type Reader { choice: Choice, layout: Layout? = none, contents: Contents = C
 
 pub fn Reader.new(take choice: Choice) -> Reader { Reader { choice } }
 
+// The line has as many fields as the first row, and `sample` is what its column of samples says.
+spec fn is_sample_of(sample: F64, line: [u8], layout: Layout) -> Bool {
+  row = fields.split(line, layout.separator) else return false
+  field = row.get(layout.samples_at) else return false
+  row.size == layout.field_count and identical(record.parse_sample(field.text.trim()), some(sample))
+}
+
 fn Reader.is_comment(self, line: [u8]) -> Bool {
+  claim if result { line.trim().starts_with("#") }
+
   if not line.trim().starts_with("#") { return false }
 
   // What looks like an indented comment may be a row whose first field is empty.
@@ -100,6 +116,35 @@ fn Reader.is_comment(self, line: [u8]) -> Bool {
 }
 
 pub fn Reader.add_line(edit self, line_number: Size, line: [u8]) {
+  spec is_blank = line.trim().size == 0
+  spec is_row = not is_blank and not (old self).is_comment(line)
+  spec is_past_header = (old @layout) is not none or not (old @choice).has_header()
+  spec before = old @contents.samples
+
+  // The first row settles the columns for good, and no line changes an earlier sample.
+  claim if old @layout is not none or not is_row { @layout == old @layout }
+  claim if succeeds and old @layout is none and is_row {
+    @layout == Layout(@choice, line_number, line)
+  }
+
+  claim @contents.samples.size >= before.size
+  claim identical(@contents.samples[..before.size], before)
+
+  // No row but the header is passed over, and a blank line is a gap unless there are times.
+  claim if succeeds {
+    adds_sample = is_past_header and (is_row or (is_blank and @choice.times is none))
+    @contents.samples.size == before.size + if adds_sample { 1 } else { 0 }
+  }
+
+  claim if @contents.samples.size > before.size {
+    added = @contents.samples[before.size]
+    if is_blank {
+      added.is_nan()
+    } else {
+      @layout is some(layout) and is_sample_of(added, line, layout)
+    }
+  }
+
   if @is_comment(line) { return }
   awaits_header = @layout is none and @choice.has_header()
   if line.trim().is_empty() {

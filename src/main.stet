@@ -101,6 +101,18 @@ data Input { recording: Record, rate: Rate }
 data BandTooHigh { rate: Rate }
 
 fn read_timed_table(options: Options, choice: Choice) -> Input {
+  // The record has the dropouts that its own times show, at the rate that's in use.
+  claim before timing.with_dropouts(samples, steps, pace) {
+    any read_table returned table_contents {
+      identical(samples, table_contents.samples)
+        and identical(steps, table_contents.timeline.steps)
+        and identical(
+          pace,
+          table_contents.timeline.find_pace(options.time_unit else :s, options.rate),
+        )
+    }
+  }
+
   contents = read_table(options, choice)
   pace = contents.timeline.find_pace(options.time_unit else :s, options.rate)
   if not bands_fit(options.bands, pace.rate) { fail BandTooHigh { rate: pace.rate } }
@@ -130,8 +142,26 @@ claim before welch.estimate(samples, limits, method, _) {
   }
 }
 
+claim before welch.estimate(samples, _, _, omitted) {
+  any read_record returned input {
+    identical(samples, input.recording.samples) and omitted == input.recording.omitted()
+  }
+}
+
+// With --time, that's never the bare rows: it's always the record that has their dropouts.
 claim before welch.estimate(samples, _, _, _) {
-  any read_record returned input { identical(samples, input.recording.samples) }
+  any cli.read<Options>(_, _, _, _, _) returned options {
+    options.time is none
+      or any timing.with_dropouts returned recording { identical(samples, recording.samples) }
+  }
+}
+
+// A rate that's given is the one that's reported, and no band goes above half the rate in use.
+claim before report.render(_, _, settings) {
+  any cli.read<Options>(_, _, _, _, _) returned options {
+    (if options.rate is some(given) { settings.rate == given })
+      and every band in settings.bands { band.high <= settings.rate / 2.0 }
+  }
 }
 
 // The report is of every harmonic and every band that was asked for.
@@ -155,6 +185,8 @@ claim before io.write_stdout(_) { welch.estimate returned _ }
 fn main() -> u8 {
   // A refused record exits with 1, and any other gets a report. Only a written one exits with 0.
   claim if record.Record.add_line failed _ or welch.estimate failed _ { result == 1 }
+  claim if read_record failed columns.BadTable(_) | timing.BadTimes(_) { result == 1 }
+  claim if read_record failed columns.BadChoice(_) | BandTooHigh(_) { result == 2 }
   claim after cli.read<Options>(_, _, _, _, _) returned _ { read_record called }
   claim after read_record returned _ { welch.estimate called }
   claim after welch.estimate returned _ { io.write_stdout called }

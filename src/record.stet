@@ -28,7 +28,7 @@ const quoted_bytes = 40
 // As much of a word as a message shows.
 pub fn quote(word: [u8]) -> Text { word.first_items(quoted_bytes).utf8_lossy() }
 
-// This runs for every line, and a call would add 1% to the whole run.
+// This runs for every line, and a call would add 2% to the whole run.
 pub inline fn parse_sample(word: [u8]) -> F64? {
   if word.to_float() is some(number) { return number }
   if word.is_empty() or word.equals_no_case_ascii("na") { return F64.nan() }
