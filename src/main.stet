@@ -79,17 +79,12 @@ fn for_each_line<E>(options: Options, handle: fn(Size, [u8]) fails E) {
 }
 
 fn read_bare_column(options: Options) -> Record {
-  // No line that was refused is passed over.
-  claim if succeeds { Record.add_line never failed }
-
   var recording = Record {}
   for_each_line(options, (line_number, line) => recording.add_line(line_number, line))
   recording
 }
 
 fn read_table(options: Options, choice: Choice) -> columns.Contents {
-  claim if succeeds { columns.Reader.add_line never failed }
-
   var reader = columns.Reader(choice)
   for_each_line(options, (line_number, line) => reader.add_line(line_number, line))
   reader.finish()
@@ -121,6 +116,10 @@ fn read_timed_table(options: Options, choice: Choice) -> Input {
 }
 
 fn read_record(options: Options) -> Input {
+  // No line that was refused is passed over.
+  claim if succeeds { Record.add_line never failed }
+  claim if succeeds { columns.Reader.add_line never failed }
+
   choice = options.column.map(samples => Choice { samples, times: options.time })
   if choice is some(timed) and timed.times is not none { return read_timed_table(options, timed) }
   rate = options.rate else panic("the options have a rate unless they have times")
