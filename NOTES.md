@@ -1,15 +1,17 @@
 # Notes
 
 ## Open questions
-- Is a row whose first field starts with `#` a comment? The ticket keeps comments, and also says that
-  no row is passed over. It's taken for a comment, since nothing tells the two apart. But after the
-  first row of a table with tabs, a line that has a tab before its `#` and the right number of fields
-  is a row, whose first field is empty.
-- Which way does a tie round? The measured rate goes to the even digit, so steps of 1,024 µs give
-  976.562 Hz. A dropout's samples go up, so a step of 2.5 samples has 2 missing.
+- Is a row clipped when one of the two columns of `--minus` is? The ticket doesn't speak of clipping,
+  and a probe that's at its rail leaves a difference that looks sound but is wrong. Rule 1 outranks the
+  ticket, so the row counts as clipped. Only there does the report differ from that of the differences
+  worked out by hand.
+- Should `--clip` still apply to the difference too? It does, since the ticket makes that the sample.
+  But then `--clip 0:4095` leaves out every negative difference, and `--clip 1` one of 0.6 and -0.6,
+  though the recorder clipped neither. Holding just the columns to it would suit those records better.
 
 ## Rules that must always hold
-1. No segment that is averaged spans a gap or includes a clipped sample.
+1. No segment that is averaged spans a gap or includes a clipped sample. With `--minus`, that goes for
+   the samples of both columns, as well as their differences.
 2. The number of segments that the report states is the number that was averaged, and no segment
    that fits is left out.
 3. Each frequency bin counts toward exactly one of offset, tone, harmonic or noise.
@@ -27,10 +29,14 @@
 10. A report has the warning about THD exactly when a harmonic's row says that it's hidden or overlaps
     something.
 11. A table gets exactly the report that its samples would get as a bare column, at the same rate, with
-    `nan` for each missing one.
+    `nan` for each missing one. With `--minus`, a row that has a clipped field stands as `inf`, and the
+    report also names any limit that was guessed for a column.
 12. No averaged segment spans a dropout.
 13. No row of samples is ever passed over, or read from the wrong column.
 14. A long dropout costs no more time or memory than a short one.
+15. A difference is always of two fields of the same row, in the order given.
+16. A signal that's the same in both columns adds nothing to the spectrum.
+17. `--minus` costs no time or memory unless it's given.
 
 ## Other rules
 - Segments start afresh right after each missing or clipped sample. The overlap is rounded down to
@@ -67,3 +73,10 @@
 - Steps are judged once every row has been read, so a row that can't be read is reported first. A step
   of 0 or less counts toward the median, and is refused in its turn among those that are too short.
 - A given rate may be off by 1% of the measured one. The measured one has to be in range even then.
+- A row whose first field starts with `#` is a comment. But after the first row of a table with tabs, a
+  line that has a tab before its `#` and the right number of fields is a row, whose first field is empty.
+- In a tie, the measured rate goes to the even digit, so steps of 1,024 µs give 976.562 Hz. A dropout's
+  samples go up, so a step of 2.5 samples has 2 missing.
+- With `--minus`, a row with one field missing and the other clipped is missing. `inf` less `inf` is
+  clipped, and so is a difference that's too large for a float.
+- A column's flat top is three rows in a row, even if `--time` finds a dropout between them.
