@@ -1,20 +1,28 @@
-// Reads a table a line at a time, and keeps the column that was asked for.
+// Reads a table a line at a time, and keeps the columns that were asked for.
 import system
 import ./decimals
+import ./differences { Reading }
 import ./fields { Field, Separator }
 import ./record
 import ./timing { Timeline }
 
 // A column is given by its number, counting from 1, or else by its name.
-pub data Choice { samples: Text, times: Text? = none }
+pub data Choice { samples: Text, times: Text? = none, minus: Text? = none }
 
 fn is_name(column: Str) -> Bool { column.is_empty() or not column.bytes.all(b => b.is_digit()) }
 
 fn Choice.has_header(self) -> Bool {
-  is_name(@samples) or (@times is some(times) and is_name(times))
+  is_name(@samples)
+    or (@times is some(times) and is_name(times))
+    or (@minus is some(minus) and is_name(minus))
 }
 
-pub type BadChoice = absent(column: Text) | ambiguous(column: Text) | same_for_both
+pub type BadChoice =
+  | absent(column: Text)
+  | ambiguous(column: Text)
+  | same_for_both
+  | minus_is_samples
+  | minus_is_times
 
 pub BadChoice is Shown {
   fn text(self) -> LogLine {
@@ -22,6 +30,8 @@ pub BadChoice is Shown {
       :absent(column) => "the table has no column {column}"
       :ambiguous(column) => "the table has more than one column named {column}"
       :same_for_both => "--column and --time can't be the same column"
+      :minus_is_samples => "--column and --minus can't be the same column"
+      :minus_is_times => "--time and --minus can't be the same column"
     }
   }
 }
@@ -72,7 +82,13 @@ fn locate(column: Str, first_row: [Field]) -> Int {
 fn is_named(field: Field, name: Str) -> Bool { field.unescaped() == system.raw_name_bytes(name) }
 
 // What the first row settles for all the others.
-data Layout { separator: Separator, field_count: Size, samples_at: Int, times_at: Int? }
+data Layout {
+  separator: Separator,
+  field_count: Size,
+  samples_at: Int,
+  times_at: Int?,
+  minus_at: Int?,
+}
 
 fn Layout.new(choice: Choice, line_number: Size, line: [u8]) -> Layout {
   claim if succeeds {
@@ -87,7 +103,10 @@ fn Layout.new(choice: Choice, line_number: Size, line: [u8]) -> Layout {
   samples_at = locate(choice.samples, row)
   times_at = choice.times.map(times => locate(times, row))
   if times_at == samples_at { fail BadChoice.same_for_both }
-  Layout { separator, field_count: row.size, samples_at, times_at }
+  minus_at = choice.minus.map(minus => locate(minus, row))
+  if minus_at == samples_at { fail BadChoice.minus_is_samples }
+  if minus_at is not none and minus_at == times_at { fail BadChoice.minus_is_times }
+  Layout { separator, field_count: row.size, samples_at, times_at, minus_at }
 }
 
 // If there's a column of times, each sample has its time in `timeline`.
@@ -157,14 +176,24 @@ pub fn Reader.add_line(edit self, line_number: Size, line: [u8]) {
   if not awaits_header { @add_row(layout, line_number, line) }
 }
 
+fn read_field(field: Field, line_number: Size) -> Reading {
+  word = field.text.trim()
+  value = record.parse_sample(word) else fail BadTable.bad_sample(line_number, record.quote(word))
+  Reading { word, value }
+}
+
 fn Reader.add_row(edit self, layout: Layout, line_number: Size, line: [u8]) {
   row = fields.split(line, layout.separator) else fail BadTable.unclosed_quote(line_number)
   if row.size != layout.field_count {
     fail BadTable.ragged(line_number, row.size, layout.field_count)
   }
 
-  word = row[layout.samples_at].text.trim()
-  sample = record.parse_sample(word) else fail BadTable.bad_sample(line_number, record.quote(word))
+  plus = read_field(row[layout.samples_at], line_number)
+  var sample = plus.value
+  if layout.minus_at is some(at) {
+    sample = differences.subtract(plus, read_field(row[at], line_number))
+  }
+
   if layout.times_at is some(at) {
     text = row[at].text.trim()
     time = decimals.read(text) else fail BadTable.bad_time(line_number, record.quote(text))

@@ -77,3 +77,36 @@ test "one column can't be both, however it's given" {
   (samples, times) = each(("v", "v"), ("v", "2"), ("2", "v"), ("2", "02"))
   expect contents_of("t,v", Choice { samples, times }) fails BadChoice.same_for_both
 }
+
+fn differences_in(text: Str, samples: Str, minus: Str) -> Text {
+  contents_of(text, Choice { samples, minus }).samples.map(sample => "{sample}").join(" ")
+}
+
+test "each row's sample is its own first column less its second" {
+  rows = "5,x,1\n,x,2\n\n7,x,NA\n# note\n9,x,\" 3\""
+  expect differences_in(rows, "1", "3") == "4 NaN NaN NaN 6"
+  expect differences_in(rows, "3", "1") == "-4 NaN NaN NaN -6"
+}
+
+test "a name for the column that's subtracted makes the first row a header" {
+  expect differences_in("\n7,b\n5,1", "1", "b") == "4"
+  expect differences_in("7,b\n5,1", "1", "2") fails BadTable.bad_sample(1, "b")
+}
+
+test "a field that can't be read is refused, even if the other one is missing" {
+  row = each("OVER,1", "1,OVER", "OVER,", ",OVER", "nan,OVER", "inf,OVER")
+  expect differences_in("5,1\n{row}", "1", "2") fails BadTable.bad_sample(2, "OVER")
+}
+
+test "the column that's subtracted has to be there once, and be neither of the others" {
+  choose = Choice { samples: "a", times: "1" }
+  header = "t,a,b,b"
+  absent = each("0", "5", "c")
+  expect contents_of(header, Choice { ..choose, minus: absent }) fails BadChoice.absent(named)
+    and named == absent
+  expect contents_of(header, Choice { ..choose, minus: "b" }) fails BadChoice.ambiguous("b")
+  for (samples, times) in [("a", "t"), ("2", "1"), ("02", "01")] {
+    expect contents_of(header, Choice { ..choose, minus: samples }) fails BadChoice.minus_is_samples
+    expect contents_of(header, Choice { ..choose, minus: times }) fails BadChoice.minus_is_times
+  }
+}

@@ -25,6 +25,7 @@ data Options {
   file: cli.FileOrDash?,
   rate: Rate?,  // samples per second, which is needed unless there's --time
   column: Text?,  // the table's column of samples: a number from 1, or a name in its header
+  minus: Text?,  // another column, whose value in each row is subtracted from that one's
   time: Text?,  // the table's column of times, which give its rate and its dropouts
   time_unit: timing.Unit?,  // the unit of those times, if it isn't s
   skip: LineCount = 0,  // lines to pass over at the start
@@ -38,6 +39,9 @@ data Options {
   where rate is not none or time is not none, "--rate is needed",
     time is none or column is not none, "--time needs --column",
     time is none or time != column, "--column and --time can't be the same column",
+    minus is none or column is not none, "--minus needs --column",
+    minus is none or minus != column, "--column and --minus can't be the same column",
+    minus is none or minus != time, "--time and --minus can't be the same column",
     time_unit is none or time is not none, "--time-unit needs --time",
     harmonics <= segment, "--harmonics can't be above --segment",
     rate is not some(given) or bands_fit(bands, given), "--band can't go above half the rate"
@@ -48,6 +52,7 @@ Options is cli.Cli {
   file as "FILE",
   rate as "-r --rate HZ",
   column as "--column C",
+  minus as "--minus C",
   time as "--time C",
   time_unit as "--time-unit",
   skip as "--skip N",
@@ -120,7 +125,8 @@ fn read_record(options: Options) -> Input {
   claim if succeeds { Record.add_line never failed }
   claim if succeeds { columns.Reader.add_line never failed }
 
-  choice = options.column.map(samples => Choice { samples, times: options.time })
+  choice =
+    options.column.map(samples => Choice { samples, times: options.time, minus: options.minus })
   if choice is some(timed) and timed.times is not none { return read_timed_table(options, timed) }
   rate = options.rate else panic("the options have a rate unless they have times")
   recording = match choice {

@@ -68,6 +68,8 @@ test "an option that is missing or out of range is refused" with scenarios {
     "-r 1 --column 1 --time-unit s",
     "--column 1 --time 2 --time-unit h",
     "-r 100 --column 1 --time 2 -b 10:51",
+    "-r 1 --column 1 --minus 1",
+    "--column 1 --time 2 --minus 2",
   )
   with_tool(() => {
     outcome = run_command(arguments)
@@ -553,6 +555,45 @@ test "a band can't go above half the rate in use" with scenarios {
 
 test "without times, a missing rate is reported as such" with scenarios {
   with_tool(() => expect_refusal("", "", 2, "--rate is needed (see --help)"))
+}
+
+test "the report is of one column less another" with scenarios {
+  (name, options) = each(
+    ("probes", "--time 'Time (s)' --column CH1 --minus CH2 table"),
+    ("probes_with_gaps", "-r 8000 --column 3 --minus 1"),
+    ("named_reference", "-r 8000 --column 2 --minus ref -c 10"),
+  )
+  with_tool(() => {
+    scenarios.write_file("table", golden_table(name))
+    input = if options.ends_with("table") { "" } else { golden_table(name) }
+    expect run_command("{table_options} {options}", input)
+      == CommandResult { stdout: golden_text("{name}_report.txt") }
+  })
+}
+
+test "a field to subtract that can't be read is refused, beside a missing one" with scenarios {
+  with_tool(
+    () => expect_refusal(
+      "--time t --column a --minus b {table_options}",
+      golden_table("overloaded_probe"),
+      1,
+      "line 287 has neither a sample nor a gap in its column: OVER",
+    )
+  )
+}
+
+test "a column that can't be subtracted exits with 2" with scenarios {
+  (name, options, message) = each(
+    ("two_probes", "--time t --column a --minus CH4", "the table has no column CH4"),
+    ("two_probes", "-r 8000 --column a --minus 2", "--column and --minus can't be the same column"),
+    ("two_probes", "--time 1 --column a --minus t", "--time and --minus can't be the same column"),
+    ("one_probe", "-r 8000 --minus 2", "--minus needs --column (see --help)"),
+  )
+  with_tool(() => expect_refusal("{options} {table_options}", golden_table(name), 2, message))
+}
+
+test "the help lists --minus" with scenarios {
+  with_tool(() => { expect run_command("--help").stdout.contains("--minus C") })
 }
 
 // A table is drawn as a list of these. Its times are whole microseconds, and `step` leads to a row.
