@@ -79,4 +79,4 @@
   samples go up, so a step of 2.5 samples has 2 missing.
 - With `--minus`, a row with one field missing and the other clipped is missing. `inf` less `inf` is
   clipped, and so is a difference that's too large for a float.
-- A column's flat top is three rows in a row, even if `--time` finds a dropout between them.
+- With `--minus`, a column's flat top is any three rows in a row, even across a dropout from `--time`.

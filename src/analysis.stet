@@ -2,6 +2,7 @@
 import ./bands { Band }
 import ./caveats { Caveat }
 import ./clipping { Limits, PileUp }
+import ./differences { Rails }
 import ./quality { Floor, Ratios }
 import ./record { Record, ZeroRuns }
 import ./tones { Budget, Tones }
@@ -22,12 +23,13 @@ pub data Survey {
   gaps: Int,
   missing: Int,
   limits: Limits,
+  rails: Rails,
   clipped: Int,
   suspicions: List<PileUp>,
   zero_runs: ZeroRuns?,
 }
 
-pub fn survey(recording: Record, clip: clipping.Rule) -> Survey {
+pub fn survey(recording: Record, clip: clipping.Rule, rails: Rails = Rails {}) -> Survey {
   samples = recording.samples
   limits = clip.limits_for(samples)
   zero_runs = if limits.clips(0.0) { none } else { record.find_zero_runs(samples) }
@@ -36,6 +38,7 @@ pub fn survey(recording: Record, clip: clipping.Rule) -> Survey {
     gaps: record.count_gaps(samples),
     missing: record.count_missing(samples) + recording.omitted(),
     limits,
+    rails,
     clipped: samples.count(sample => limits.clips(sample)),
     suspicions: clip.suspicions(samples, limits),
     zero_runs: zero_runs.map(runs => ZeroRuns {

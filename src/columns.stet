@@ -1,7 +1,8 @@
 // Reads a table a line at a time, and keeps the columns that were asked for.
 import system
+import ./clipping
 import ./decimals
-import ./differences { Reading }
+import ./differences { Probes, Rails, Reading }
 import ./fields { Field, Separator }
 import ./record
 import ./timing { Timeline }
@@ -110,9 +111,19 @@ fn Layout.new(choice: Choice, line_number: Size, line: [u8]) -> Layout {
 }
 
 // If there's a column of times, each sample has its time in `timeline`.
-pub data Contents { samples: List<F64> = [], timeline: Timeline = Timeline() }
+pub data Contents {
+  samples: List<F64> = [],
+  timeline: Timeline = Timeline(),
+  rails: Rails = Rails {},
+}
 
-pub type Reader { choice: Choice, layout: Layout? = none, contents: Contents = Contents {} }
+// `probes` stays empty unless a column is subtracted.
+pub type Reader {
+  choice: Choice,
+  layout: Layout? = none,
+  contents: Contents = Contents {},
+  probes: Probes = Probes {},
+}
 
 pub fn Reader.new(take choice: Choice) -> Reader { Reader { choice } }
 
@@ -167,13 +178,18 @@ pub fn Reader.add_line(edit self, line_number: Size, line: [u8]) {
   if @is_comment(line) { return }
   awaits_header = @layout is none and @choice.has_header()
   if line.trim().is_empty() {
-    if not awaits_header and @choice.times is none { @contents.samples.push(F64.nan()) }
+    if not awaits_header and @choice.times is none { @add_gap() }
     return
   }
 
   layout = @layout else Layout(@choice, line_number, line)
   @layout = layout
   if not awaits_header { @add_row(layout, line_number, line) }
+}
+
+fn Reader.add_gap(edit self) {
+  @contents.samples.push(F64.nan())
+  if @choice.minus is not none { @probes.add(F64.nan(), F64.nan()) }
 }
 
 fn read_field(field: Field, line_number: Size) -> Reading {
@@ -189,21 +205,26 @@ fn Reader.add_row(edit self, layout: Layout, line_number: Size, line: [u8]) {
   }
 
   plus = read_field(row[layout.samples_at], line_number)
-  var sample = plus.value
-  if layout.minus_at is some(at) {
-    sample = differences.subtract(plus, read_field(row[at], line_number))
-  }
-
+  minus = layout.minus_at.map(at => read_field(row[at], line_number))
   if layout.times_at is some(at) {
     text = row[at].text.trim()
     time = decimals.read(text) else fail BadTable.bad_time(line_number, record.quote(text))
     @contents.timeline.add(line_number, time)
   }
 
-  @contents.samples.push(sample)
+  if minus is some(other) {
+    @contents.samples.push(differences.subtract(plus, other))
+    @probes.add(plus.value, other.value)
+  } else {
+    @contents.samples.push(plus.value)
+  }
 }
 
-pub fn Reader.finish(take self) -> Contents {
+pub fn Reader.finish(take self, clip: clipping.Rule) -> Contents {
   if @layout is none { fail BadTable.no_rows }
+  if @choice.minus is not none {
+    @contents.rails = differences.mark_clipped(edit @contents.samples, @probes, clip)
+  }
+
   @contents
 }

@@ -1,7 +1,7 @@
 fn contents_of(text: Str, choice: Choice) -> Contents {
   var reader = Reader(choice)
   for index, line in text.lines() { reader.add_line(index + 1, line) }
-  reader.finish()
+  reader.finish(:guess)
 }
 
 // The samples that a table has in this column, with spaces between them.

@@ -5,6 +5,7 @@ import ./analysis { Settings }
 import ./bands { Band }
 import ./clipping
 import ./columns { Choice }
+import ./differences { Rails }
 import ./record { Record }
 import ./report
 import ./segments { Percent, Shape }
@@ -92,11 +93,12 @@ fn read_bare_column(options: Options) -> Record {
 fn read_table(options: Options, choice: Choice) -> columns.Contents {
   var reader = columns.Reader(choice)
   for_each_line(options, (line_number, line) => reader.add_line(line_number, line))
-  reader.finish()
+  reader.finish(options.clip)
 }
 
-// A record, and the rate that's in use for it.
-data Input { recording: Record, rate: Rate }
+// A record, the rate that's in use for it, and the limits of any columns that it's the difference
+// of.
+data Input { recording: Record, rate: Rate, rails: Rails = Rails {} }
 
 data BandTooHigh { rate: Rate }
 
@@ -117,7 +119,7 @@ fn read_timed_table(options: Options, choice: Choice) -> Input {
   pace = contents.timeline.find_pace(options.time_unit else :s, options.rate)
   if not bands_fit(options.bands, pace.rate) { fail BandTooHigh { rate: pace.rate } }
   recording = timing.with_dropouts(contents.samples, contents.timeline.steps, pace)
-  Input { recording, rate: pace.rate }
+  Input { recording, rate: pace.rate, rails: contents.rails }
 }
 
 fn read_record(options: Options) -> Input {
@@ -129,12 +131,9 @@ fn read_record(options: Options) -> Input {
     options.column.map(samples => Choice { samples, times: options.time, minus: options.minus })
   if choice is some(timed) and timed.times is not none { return read_timed_table(options, timed) }
   rate = options.rate else panic("the options have a rate unless they have times")
-  recording = match choice {
-    some(untimed) => Record { samples: read_table(options, untimed).samples }
-    none => read_bare_column(options)
-  }
-
-  Input { recording, rate }
+  untimed = choice else return Input { recording: read_bare_column(options), rate }
+  contents = read_table(options, untimed)
+  Input { recording: Record { samples: contents.samples }, rate, rails: contents.rails }
 }
 
 // A spectrum is only ever taken of the record that was read, by the method and limits that were
@@ -199,7 +198,7 @@ fn main() -> u8 {
   claim (result == 0) == (io.write_stdout returned _)
 
   options = cli.read<Options>("psa") catch e { return cli.report(e) }
-  Input { recording, rate } = read_record(options) catch e {
+  Input { recording, rate, rails } = read_record(options) catch e {
     return match e {
       record.BadLine(line) => io.report(refused, "psa: {line}")
       columns.BadTable(fault) => io.report(refused, "psa: {fault}")
@@ -212,7 +211,7 @@ fn main() -> u8 {
   }
 
   settings = options.settings(rate)
-  survey = analysis.survey(recording, settings.clip)
+  survey = analysis.survey(recording, settings.clip, rails)
   found = analysis.analyze(recording, survey.limits, settings) catch e {
     // The user needs to know whether gaps or clipping were to blame, and which limits were used.
     if e is segments.Refusal(:no_clean_stretch(_)) {

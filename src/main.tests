@@ -592,6 +592,50 @@ test "a column that can't be subtracted exits with 2" with scenarios {
   with_tool(() => expect_refusal("{options} {table_options}", golden_table(name), 2, message))
 }
 
+// Two clean stretches of 16 rows, with these between them. Each row has its time, a and b.
+fn probes_around(middle: [Str]) -> Text {
+  noise = signal(64, [], offset: 1.0, noise: 0.1)
+  clean = List.filled_by(32, n => "{noise[n]},{noise[n + 32]}")
+  rows = clean[..16] + middle.map(row => "{row}") + clean[16..]
+  List.filled_by(rows.size, n => "{n},{rows[n]}\n").join("")
+}
+
+const probe_options = "-n 16 --column 2 --minus 3"
+
+test "no segment has a row in which either probe is clipped, though its difference looks sound"
+    with scenarios {
+  guessed = "(guessed from flat tops; --clip sets the limits)"
+  (rows, clip, clipped) = each(
+    ("2,1.9 2,1.8 2,1.95", "-c 2", "3 samples at or below -2, or at or above 2"),
+    ("-1.9,-2 -1.8,-2.1 1,1", "-c 2", "2 samples at or below -2, or at or above 2"),
+    ("2,1.9 2,1.8 2,1.95", "", "3 samples at or above 2 in --column {guessed}"),
+    ("0.1,0 0.2,0 0.15,0", "", "3 samples at or below 0 in --minus {guessed}"),
+    (
+      "3,2.9 3,2.9 3,2.9",
+      "",
+      "3 samples at or above 3 in --column, or at or above 2.9 in --minus {guessed}",
+    ),
+    ("inf,inf 1,-inf inf,1", "-c none", "3 samples (no limits)"),
+  )
+  pace = each("-r 1", "--time 1")
+  with_tool(() => {
+    output = run_command("{probe_options} {pace} {clip}", probes_around(rows.words().list())).stdout
+    expect has_row(output, "Clipped {clipped}") and has_row(output, "Gaps none")
+    expect has_row(output, "Segments 2 averaged, covering 32 samples")
+  })
+}
+
+test "a difference is still clipped by its own flat top, or by the limits that were given"
+    with scenarios {
+  // In floats, these are 0.9000000000000001, 0.8999999999999999 and 0.9.
+  input = probes_around(["1.1,0.2", "1.2,0.3", "1.3,0.4"])
+  with_tool(() => {
+    expect run_command("{probe_options} -r 1", input).stdout.contains("3 samples at or above 0.9 (")
+    beyond = run_command("{probe_options} -r 1 -c 2", probes_around(["1,-1"])).stdout
+    expect has_row(beyond, "Clipped 1 sample at or below -2, or at or above 2")
+  })
+}
+
 test "the help lists --minus" with scenarios {
   with_tool(() => { expect run_command("--help").stdout.contains("--minus C") })
 }

@@ -1,6 +1,6 @@
 // Words the results.
 import ./analysis { Analysis, Settings, Survey }
-import ./clipping
+import ./clipping { Limits }
 import ./plot
 import ./tables
 import ./units { format_decibels, significant }
@@ -16,11 +16,23 @@ fn describe_gaps(survey: Survey) -> Text {
   "{survey.gaps.with_commas()}, with {sample_count(survey.missing)} missing"
 }
 
+fn describe_limits(limits: Limits, place: Str = "") -> List<Text> {
+  var sides = List<Text>()
+  if limits.low.is_finite() { sides.push("at or below {limits.low}{place}") }
+  if limits.high.is_finite() { sides.push("at or above {limits.high}{place}") }
+  sides
+}
+
 fn describe_clipping(survey: Survey, rule: clipping.Rule) -> Text {
   count = sample_count(survey.clipped)
-  var sides = List<Text>()
-  if survey.limits.low.is_finite() { sides.push("at or below {survey.limits.low}") }
-  if survey.limits.high.is_finite() { sides.push("at or above {survey.limits.high}") }
+  var sides = describe_limits(survey.limits)
+
+  // Limits that were given are the same for the columns as for their difference.
+  if rule is :guess {
+    sides += describe_limits(survey.rails.plus, " in --column")
+    sides += describe_limits(survey.rails.minus, " in --minus")
+  }
+
   levels = sides.join(", or ")
   match (rule, sides.is_empty()) {
     (:guess, true) => "{count} (no flat tops were found; --clip sets the limits)"
