@@ -182,9 +182,8 @@ pub fn Reader.add_line(edit self, line_number: Size, line: [u8]) {
     return
   }
 
-  layout = @layout else Layout(@choice, line_number, line)
-  @layout = layout
-  if not awaits_header { @add_row(layout, line_number, line) }
+  if @layout is none { @layout = Layout(@choice, line_number, line) }
+  if not awaits_header { @add_row(line_number, line) }
 }
 
 fn Reader.add_gap(edit self) {
@@ -198,23 +197,24 @@ fn read_field(field: Field, line_number: Size) -> Reading {
   Reading { word, value }
 }
 
-fn Reader.add_row(edit self, layout: Layout, line_number: Size, line: [u8]) {
+fn Reader.add_row(edit self, line_number: Size, line: [u8]) {
+  layout = @layout else panic("the first row settles the layout")
   row = fields.split(line, layout.separator) else fail BadTable.unclosed_quote(line_number)
   if row.size != layout.field_count {
     fail BadTable.ragged(line_number, row.size, layout.field_count)
   }
 
   plus = read_field(row[layout.samples_at], line_number)
-  minus = layout.minus_at.map(at => read_field(row[at], line_number))
   if layout.times_at is some(at) {
     text = row[at].text.trim()
     time = decimals.read(text) else fail BadTable.bad_time(line_number, record.quote(text))
     @contents.timeline.add(line_number, time)
   }
 
-  if minus is some(other) {
-    @contents.samples.push(differences.subtract(plus, other))
-    @probes.add(plus.value, other.value)
+  if layout.minus_at is some(at) {
+    minus = read_field(row[at], line_number)
+    @contents.samples.push(differences.subtract(plus, minus))
+    @probes.add(plus.value, minus.value)
   } else {
     @contents.samples.push(plus.value)
   }

@@ -15,8 +15,8 @@ fn Number.drop_digit(edit self) {
   @exponent += 1
 }
 
-// Accepts just the words that are finite floats.
-pub fn read(word: [u8]) -> Number? {
+// Accepts just the words that are finite floats. A call would add 1% to a run with --time.
+pub inline fn read(word: [u8]) -> Number? {
   if word.to_float() is none { return none }
   written = try decimal.split(try word.utf8())
   var number = Number { digits: 0, exponent: written.scale() }
