@@ -97,6 +97,11 @@ fn Layout.new(choice: Choice, line_number: Size, line: [u8]) -> Layout {
       and result.field_count == first_row.size
       and result.samples_at == locate(choice.samples, first_row)
       and result.times_at == choice.times.map(times => locate(times, first_row))
+      and result.minus_at == choice.minus.map(minus => locate(minus, first_row))
+  }
+
+  claim if succeeds and result.minus_at is some(at) {
+    at != result.samples_at and result.times_at != at
   }
 
   separator = fields.find_separator(line)
@@ -127,11 +132,20 @@ pub type Reader {
 
 pub fn Reader.new(take choice: Choice) -> Reader { Reader { choice } }
 
-// The line has as many fields as the first row, and `sample` is what its column of samples says.
+// What a line has in one column, if it has as many fields as the first row.
+spec fn reading_at(at: Int, line: [u8], layout: Layout) -> Reading? {
+  row = try fields.split(line, layout.separator)
+  if row.size != layout.field_count { return none }
+  word = (try row.get(at)).text.trim()
+  Reading { word, value: try record.parse_sample(word) }
+}
+
+// `sample` is what the line's column of samples says, less what any other says in the same line.
 spec fn is_sample_of(sample: F64, line: [u8], layout: Layout) -> Bool {
-  row = fields.split(line, layout.separator) else return false
-  field = row.get(layout.samples_at) else return false
-  row.size == layout.field_count and identical(record.parse_sample(field.text.trim()), some(sample))
+  plus = reading_at(layout.samples_at, line, layout) else return false
+  minus_at = layout.minus_at else return identical(sample, plus.value)
+  minus = reading_at(minus_at, line, layout) else return false
+  identical(sample, differences.subtract(plus, minus))
 }
 
 fn Reader.is_comment(self, line: [u8]) -> Bool {
@@ -173,6 +187,18 @@ pub fn Reader.add_line(edit self, line_number: Size, line: [u8]) {
     } else {
       @layout is some(layout) and is_sample_of(added, line, layout)
     }
+  }
+
+  // A difference's two fields are kept too, to be checked for clipping.
+  claim if succeeds
+      and is_row
+      and is_past_header
+      and @layout is some(layout)
+      and layout.minus_at is some(at) {
+    reading_at(layout.samples_at, line, layout) is some(plus)
+      and reading_at(at, line, layout) is some(minus)
+      and identical(@probes.plus, old @probes.plus + [plus.value])
+      and identical(@probes.minus, old @probes.minus + [minus.value])
   }
 
   if @is_comment(line) { return }
@@ -221,6 +247,13 @@ fn Reader.add_row(edit self, line_number: Size, line: [u8]) {
 }
 
 pub fn Reader.finish(take self, clip: clipping.Rule) -> Contents {
+  claim if succeeds and old @choice.minus is none { identical(result, old @contents) }
+  claim if succeeds and old @choice.minus is not none {
+    any differences.mark_clipped(_, probes, rule) returned rails {
+      identical(probes, old @probes) and identical(rule, clip) and identical(result.rails, rails)
+    }
+  }
+
   if @layout is none { fail BadTable.no_rows }
   if @choice.minus is not none {
     @contents.rails = differences.mark_clipped(edit @contents.samples, @probes, clip)

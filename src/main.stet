@@ -127,6 +127,15 @@ fn read_record(options: Options) -> Input {
   claim if succeeds { Record.add_line never failed }
   claim if succeeds { columns.Reader.add_line never failed }
 
+  // The columns are those that were given, in their order, and so is the rule for their clipping.
+  claim before columns.Reader.new(chosen) {
+    options.column == chosen.samples
+      and options.minus == chosen.minus
+      and options.time == chosen.times
+  }
+
+  claim before columns.Reader.finish(_, clip) { identical(clip, options.clip) }
+
   choice =
     options.column.map(samples => Choice { samples, times: options.time, minus: options.minus })
   if choice is some(timed) and timed.times is not none { return read_timed_table(options, timed) }
