@@ -1,6 +1,6 @@
 #!/bin/sh
 # Runs the built program, $PROGRAM, on the example recording and on one of ten million samples,
-# and then on a table of a million rows.
+# and then on tables of a million rows.
 set -eu
 
 recording="$(dirname "$0")/../examples/recording.sh"
@@ -38,6 +38,12 @@ expect_tones
 sh "$(dirname "$0")/../examples/table.sh" 21 > table
 "$PROGRAM" --skip 1 --time 'Time (s)' --column Volts table > out
 "$PROGRAM" --rate 48000 long | cmp - out
+
+# What both probes pick up swamps either one, and leaves no trace in their difference.
+sh "$(dirname "$0")/../examples/probes.sh" 21 > probes
+"$PROGRAM" --time 'Time (s)' --column CH1 --minus CH2 probes | cmp - out
+"$PROGRAM" --time 'Time (s)' --column CH1 probes > out
+expect_line 'Main tone 1100.0* Hz'
 
 # A pause of six centuries makes it as long as a record can be.
 echo 20833333333.3333125,0 >> table
