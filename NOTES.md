@@ -8,6 +8,8 @@
 - Should `--clip` still apply to the difference too? It does, since the ticket makes that the sample.
   But then `--clip 0:4095` leaves out every negative difference, and `--clip 1` one of 0.6 and -0.6,
   though the recorder clipped neither. Holding just the columns to it would suit those records better.
+- Should the warnings of missed clipping and of zeros look at each column too? They look only at the
+  differences, which the report is of. So a dropout that fills just one column with zeros gets none.
 
 ## Rules that must always hold
 1. No segment that is averaged spans a gap or includes a clipped sample. With `--minus`, that goes for
