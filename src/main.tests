@@ -421,6 +421,15 @@ test "a twelfth harmonic is measured, and a third band gets a row" with scenario
   with_tool(() => expect_golden_report("twelfth_harmonic", options))
 }
 
+test "a tone in stronger noise doesn't displace the main tone" with scenarios {
+  options = "-r 8000 -n 512 -w blackman-harris4 --harmonics 3"
+  with_tool(() => expect_golden_report("sloped_noise", options))
+}
+
+test "a weak spur is listed without the noise under it" with scenarios {
+  with_tool(() => expect_golden_report("weak_spur", short_options))
+}
+
 // The first word of each row of the table that has this heading.
 fn first_column(output: Str, heading: Str) -> List<Text> {
   part = output.split_text("\n\n").first_where(each => each.starts_with(heading)) else return []
