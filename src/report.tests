@@ -1,5 +1,7 @@
+import math { tau }
 import random
 import ./clipping { Limits, Rule }
+import ./peaks { Peak }
 import ./record { Omission, Record }
 import ./segments { Shape }
 import ./signals { Sine, is_within, signal }
@@ -271,4 +273,119 @@ test "a dropout that's kept as one sample is reported as if all were there" (par
 
   clip = each(Rule.guess, Rule.given(Limits {}))
   expect outcome_of(shortened, clip) == outcome_of(whole, clip)
+}
+
+// Segments of 512 samples that don't overlap, at a rate that makes a bin 1 Hz.
+fn analysis_of(samples: [F64], window: Window, highest_order: Size) -> Analysis {
+  method = Method { shape: Shape.overlapping(512, 0), window }
+  settings = Settings { rate: 512.0, method, clip: :guess, highest_order, bands: [] }
+  analysis.analyze(Record { samples }, Limits {}, settings)
+}
+
+// The word at this place in the line that starts with `label`.
+fn word_in(text: Str, label: Str, place: Int) -> Text {
+  line = text.lines().first_where(each => each.starts_with(label)) else panic("there's such a line")
+  line.words().get(place) else panic("it has that many words")
+}
+
+fn reads_as(word: Str, power: F64) -> Bool {
+  word.to_float() is some(level) and is_within(level, 10.0 * power.log10(), 0.011)
+}
+
+// A tone's power, in hundredths of what the noise puts in one bin.
+type Strength = Int where 400 <= it <= 4000
+
+test "a tone reads its own power, however much noise is under it" (
+  weaker: Strength,
+  lead: Strength,
+  part: u8,
+  is_main_higher: Bool,
+) {
+  // The noise is a click where the window is 1 and the sines are 0. That adds 1 to every bin.
+  window = each(Window.blackman_harris4, Window.blackman_harris7)
+  weights = window.weights(512)
+  click = (256.0 * math.dot(weights, weights)).sqrt()
+  (main, other) = (F64(weaker + lead) / 100.0, F64(weaker) / 100.0)
+  (low, high) = (40.0 + F64(part) / 4.0, 220.0 - F64(part) / 5.0)
+  sines = if is_main_higher { [(high, main), (low, other)] } else { [(low, main), (high, other)] }
+  segment = List.filled_by(512, n => {
+    turn = tau * F64(n - 256) / 512.0
+    sum = math.sum_of(sines, ((bin, power)) => (2.0 * power).sqrt() * (turn * bin).sin())
+    if n == 256 { click } else { sum }
+  })
+
+  found = analysis_of(List.filled_by(512 * 100, n => segment[n % 512]), window, 1)
+  expect reads_as(word_in(figures_section(found), "Main tone", 4), main)
+  expect reads_as(word_in(tables.other_tones(found), "1 ", 2), other)
+  expect reads_as(word_in(tables.other_tones(found), "1 ", 3), other / main)
+}
+
+// A slow model of a tone's level, in README.md's words.
+fn model_level(power: [F64], peak: Peak, reach: Int) -> F64 {
+  var below = List<F64>(), above = List<F64>()
+  for bin in reach..power.size {
+    if reach < peak.top - bin <= reach + 48 { below.push(power[bin]) }
+    if reach < bin - peak.top <= reach + 48 { above.push(power[bin]) }
+  }
+
+  sides = if below.size + above.size == 96 {
+    [below, above]
+  } else {
+    [below + above, below + above]
+  }
+
+  median = sides.filter_map(side => peaks.median(side)).max_by(level => level)
+    else panic("a peak has bins beside it")
+  math.sum_of(power[peak.first..peak.end], height => max(height - median, 0.0))
+}
+
+test "in sloped noise, the tones' order, levels and ratios agree with a slow model" (
+  seed: u64,
+  window: Window,
+) {
+  var rng = random.new(seed), noise = 0.0
+  slope = 1.6 * rng.float() - 0.8
+  sines = List.filled_by(5, n => Sine {
+    cycles: 0.04 + 0.09 * (F64(n) + rng.float() / 2.0),
+    amplitude: 0.7 + 0.3 * rng.float(),
+  })
+
+  var samples = signal(512 * 50, sines)
+  for edit sample in samples {
+    noise = slope * noise + rng.normal()
+    sample += noise
+  }
+
+  found = analysis_of(samples, window, 2)
+  power = found.spectrum.power
+  ranked = peaks.find(found.spectrum)
+    .map(peak => (peak, model_level(power, peak, window.reach())))
+    .sorted_by(((_, level)) => -level)
+  (main, tone) = ranked[0]
+  expect found.tones.main?.top == main.top
+
+  listed = ranked.filter(((peak, _)) => found.tones.others.any(other => other.top == peak.top))
+  for i, (peak, level) in listed {
+    expect found.tones.others[i].top == peak.top
+    expect reads_as(word_in(tables.other_tones(found), "{i + 1} ", 2), level)
+    expect reads_as(word_in(tables.other_tones(found), "{i + 1} ", 3), level / tone)
+  }
+
+  // What the tone is compared with still has all of its bins' power.
+  figures = figures_section(found)
+  (hiss, second) = (found.budget.noise.power, found.budget.harmonics.power)
+  expect reads_as(word_in(figures, "Main tone", 4), tone)
+  expect reads_as(word_in(figures, "SNR", 1), tone / hiss)
+  expect reads_as(word_in(figures, "SINAD", 1), tone / (hiss + second))
+  if second > 0.0 {
+    expect reads_as(word_in(figures, "THD", 1), second / tone)
+    expect reads_as(word_in(tables.harmonics(found), "2 ", 3), second / tone)
+  }
+
+  sfdr = found.ratios.sfdr else panic("there's a spur")
+  for (peak, _) in ranked[1..] {
+    expect sfdr <= 1.000001 * tone / math.sum(power[peak.first..peak.end])
+  }
+
+  expect reads_as(word_in(tables.budget(found), "tone", 2), math.sum(power[main.first..main.end]))
 }
