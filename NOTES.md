@@ -19,12 +19,13 @@
 3. Each frequency bin counts toward exactly one of offset, tone, harmonic or noise.
 4. A record that is shorter than one segment, or has no clean stretch that long, is refused.
 5. A harmonic above half the sampling rate is looked for where it folds back to.
-6. The powers are true: a sine of amplitude A reads A²/2, whatever the window or segment length. There
-   are two exceptions:
+6. The powers are true: a sine of amplitude A reads A²/2, whatever the window or segment length, and
+   the noise under a tone is left out of its level. There are three exceptions:
    - The settings can't show the tone: it overlaps the offset's bins or its own mirror image at half
      the rate, or it fills the segment. That gets a warning, never a refusal.
    - Tones are so close that the window runs them together. That may get no warning, and README.md
      gives the limit.
+   - The tone is so weak that the estimate of that noise matters. README.md says how far off it can be.
 7. A line that can't be read is never skipped or taken for a number.
 8. A warning never changes a figure, the segments averaged or the exit status.
 9. A run of 16 zeros that doesn't count as clipped is never in a reported record without a warning.
@@ -49,8 +50,9 @@
   bins as a tone would, there's a warning. Drift and steep 1/f noise get it too.
 - A tone is a peak that's the highest within 2, 4 or 7 bins, by the window, and stands above the median
   of the 48 bins on each side of it: by 20 dB in one segment, falling to 3 dB in a hundred. Near an end
-  of the spectrum the two sides are pooled. The main tone is the one with the most power. A peak within
-  two bins of a harmonic's place is that harmonic.
+  of the spectrum the two sides are pooled. A peak within two bins of a harmonic's place is that
+  harmonic.
+- The warnings of drift and of leakage go by all the power in the main tone's bins, and not by its level.
 - One tone can fill a segment of up to 43 samples, or 25 with `blackman-harris4`, and then it has
   nothing to stand above and counts as noise. So any segment that short gets a warning.
 - With no tone there are no harmonics or ratios, and the run still succeeds.

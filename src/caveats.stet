@@ -13,7 +13,8 @@ pub table Caveat | message: Str {
   doubtful_thd   | "Some harmonics are hidden or overlap something, so THD and SINAD may be wrong."
 }
 
-// Even a weak low tone matters, since the SNR and the SFDR leave it out.
+// Even a weak low tone matters, since the SNR and the SFDR leave it out. The offset's bins hold
+// noise too, so they're weighed against all that's in the tone's bins, and not against its level.
 fn hides_slow_signal(spectrum: Spectrum, found: Tones, budget: Budget) -> Bool {
   if spectrum.slow_power <= peaks.rounding_floor * spectrum.total_power() { return false }
   rival = if budget.tone.bin_count > 0 { budget.tone.power } else { budget.noise.power }

@@ -73,7 +73,7 @@ fn is_true_or_warned(position: F64, length: Size, window: Window) -> Bool {
   if find(spectrum, found, budget).any(caveat => caveat != :leakage) { return true }
   found.main is some(tone)
     and is_within(tone.position, position, 0.01)
-    and is_within(budget.tone.power, 0.5, 1e-3)
+    and is_within(tone.level, 0.5, 1e-3)
 }
 
 test "a segment is too short if one tone could fill it" {
@@ -118,7 +118,7 @@ fn is_listed_or_warned(sine: Sine, spectrum: Spectrum) -> Bool {
   if caveats_in(spectrum).any(caveat => caveat != :leakage) { return true }
   peaks.find(spectrum).any(peak => {
     is_within(peak.position, sine.cycles * F64(spectrum.length()), 0.05)
-      and is_within(peak.power / (sine.amplitude * sine.amplitude / 2.0), 1.0, 0.02)
+      and is_within(peak.level / (sine.amplitude * sine.amplitude / 2.0), 1.0, 0.02)
   })
 }
 

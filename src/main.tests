@@ -295,7 +295,7 @@ test "each figure is the one that's worked out by hand" with scenarios {
   // the tone and the two harmonics have 5 each. The other tone is among the 112 that are left.
   click = 0.096 * 0.096 / 96.0
   floor = click / 128.0
-  tone = 2.0 + 5.0 * floor
+  tone = 2.0  // Only a tone's level leaves out the noise under it.
   second = 0.0002 + 5.0 * floor
   third = 0.0018 + 5.0 * floor
   noise = 0.0008 + 111.5 * floor  // The bin at half the rate is half as wide.
@@ -315,6 +315,7 @@ test "each figure is the one that's worked out by hand" with scenarios {
       "SFDR {in_decibels(tone / third)} dB",
       "2 400.00 {in_decibels(second)} {in_decibels(second / tone)}",
       "3 424.00 {in_decibels(third)} {in_decibels(third / tone)} folded",
+      "1 80.00 {in_decibels(0.0008)} {in_decibels(0.0008 / tone)}",
       "noise 112 {in_decibels(noise)} {(100.0 * noise / total).to_fixed(4)}",
     ] {
       expect has_row(output, row)

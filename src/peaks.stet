@@ -3,7 +3,8 @@ import math
 import ./welch { Spectrum }
 
 // A peak spreads over the bins `first..end`. `position` is its center, in fractions of a bin.
-pub data Peak { top: Int, first: Int, end: Int, position: F64, power: F64 }
+// `power` is all that those bins hold, and `level` is the tone's own, without the noise under it.
+pub data Peak { top: Int, first: Int, end: Int, position: F64, power: F64, level: F64 }
 
 type Summit { bin: Int, background: F64 }
 
@@ -78,9 +79,9 @@ pub fn has_peak_in_offset(spectrum: Spectrum, noise_bins: [Int]) -> Bool {
   height > needed_prominence(spectrum) * level
 }
 
-// The center of mass of the power above the background. For these windows, that's a sine's
-// frequency.
-fn center(power: [F64], summit: Summit, first: Int, end: Int) -> F64 {
+// The tone's level is the power above the background, and its position is that power's center of
+// mass. For these windows, that's a sine's frequency.
+fn measure(power: [F64], summit: Summit, first: Int, end: Int) -> Peak {
   var mass = 0.0, moment = 0.0
   for bin in first..end {
     excess = max(power[bin] - summit.background, 0.0)
@@ -88,7 +89,8 @@ fn center(power: [F64], summit: Summit, first: Int, end: Int) -> F64 {
     moment += excess * F64(bin - summit.bin)
   }
 
-  F64(summit.bin) + moment / mass
+  position = F64(summit.bin) + moment / mass
+  Peak { top: summit.bin, first, end, position, power: math.sum(power[first..end]), level: mass }
 }
 
 // The peak at `top` is nearer to the bin than the one at `rival`, or as near and no higher up.
@@ -106,7 +108,7 @@ pub spec fn is_own_bin(spectrum: Spectrum, peaks: [Peak], top: Int, bin: Int) ->
     and every rival in peaks { is_nearer(top, rival.top, bin) }
 }
 
-// Returns the peaks, strongest first. Two that are close split the bins between them.
+// Returns the peaks, highest level first. Two that are close split the bins between them.
 pub fn find(spectrum: Spectrum) -> List<Peak> {
   claim every peak in result {
     every bin: Int {
@@ -121,7 +123,7 @@ pub fn find(spectrum: Spectrum) -> List<Peak> {
   }
 
   // None is stronger than the first.
-  claim every peak in result { not (peak.power > result[0].power) }
+  claim every peak in result { not (peak.level > result[0].level) }
 
   power = spectrum.power
   reach = spectrum.method.window.reach()
@@ -147,8 +149,7 @@ pub fn find(spectrum: Spectrum) -> List<Peak> {
     var first = max(reach, top - reach), end = min(power.size, top + reach + 1)
     if summits.get(i - 1) is some(before) { first = max(first, (before.bin + top) / 2 + 1) }
     if summits.get(i + 1) is some(after) { end = min(end, (top + after.bin) / 2 + 1) }
-    position = center(power, summit, first, end)
-    peaks.push(Peak { top, first, end, position, power: math.sum(power[first..end]) })
+    peaks.push(measure(power, summit, first, end))
   }
 
   // The rule holds while the peaks are in order of frequency, and sorting doesn't change it.
@@ -158,6 +159,6 @@ pub fn find(spectrum: Spectrum) -> List<Peak> {
     }
   }
 
-  peaks.sort_by(peak => -peak.power)
+  peaks.sort_by(peak => -peak.level)
   peaks
 }

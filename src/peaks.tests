@@ -12,7 +12,7 @@ test "a lone sine is one peak, wherever it falls between bins" {
   position = each(20.0, 100.25, 100.5, 230.8)
   peaks = find(spectrum_of(signal(1024, [at_bin(position)]), 512, each(Window.all)))
   expect peaks.size == 1
-  expect is_within(peaks[0].position, position, 2e-3) and is_within(peaks[0].power, 0.5, 5e-4)
+  expect is_within(peaks[0].position, position, 2e-3) and is_within(peaks[0].level, 0.5, 5e-4)
 }
 
 test "the strongest is the one with the most power, and not the one with the highest bin" {
@@ -23,7 +23,7 @@ test "the strongest is the one with the most power, and not the one with the hig
 test "close tones share no bin" {
   peaks = find(spectrum_of(signal(4096, [at_bin(12.0, 0.5), at_bin(22.0)]), 512))
   expect peaks.size == 2 and peaks[1].end <= peaks[0].first
-  expect is_within(peaks[0].power, 0.5, 1e-4) and is_within(peaks[1].power, 0.125, 1e-4)
+  expect is_within(peaks[0].level, 0.5, 1e-4) and is_within(peaks[1].level, 0.125, 1e-4)
 }
 
 fn widths(tops: [Int]) -> List<(Int, Int)> {
@@ -100,6 +100,11 @@ test "equal tops within a window's reach are one peak" {
 
 test "the background doesn't pull a peak's position" {
   expect find(flat_except([(100, 301.0), (101, 101.0)]))[0].position == 100.25
+}
+
+test "a level is what each bin has above the background, and no bin counts below zero" {
+  peak = find(flat_except([(100, 301.0), (101, 101.0), (102, 0.0)]))[0]
+  expect peak.level == 400.0 and peak.power == 414.0
 }
 
 test "a peak that could be rounding beside a huge offset isn't a tone" {

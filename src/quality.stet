@@ -39,9 +39,7 @@ fn strongest_spur(spectrum: Spectrum, found: Tones) -> F64? {
 
 pub fn ratios(spectrum: Spectrum, found: Tones, budget: Budget, floor: Floor?) -> Ratios {
   var measured = Ratios {}
-  if found.main is none { return measured }
-
-  tone = budget.tone.power
+  tone = found.main?.level else return measured
   if budget.harmonics.bin_count > 0 { measured.thd = budget.harmonics.power / tone }
   measured.sfdr = strongest_spur(spectrum, found).map(spur => tone / spur)
   if floor is some(level) {

@@ -58,11 +58,19 @@ test "a ratio with nothing to measure is left out" {
 }
 
 test "with no other peak, the spur is a tone's width of noise around its highest bin" {
-  // The tone and the noise each have 14 bins of 1 around their tops.
-  expect ratios_in(flat_except([(50, 9986.0), (150, 36.0)]), 2).sfdr == 10_000.0 / 50.0
+  // The noise has 14 bins of 1 around its top. The tone's level leaves out the 1 under it.
+  expect ratios_in(flat_except([(50, 10_001.0), (150, 36.0)]), 2).sfdr == 10_000.0 / 50.0
 }
 
 test "a peak that's split between a harmonic and the noise is one spur" {
-  spectrum = flat_except([(50, 99_986.0), (107, 1000.0), (108, 987.0)])
+  spectrum = flat_except([(50, 100_001.0), (107, 1000.0), (108, 987.0)])
   expect ratios_in(spectrum, 2).sfdr == 100_000.0 / 2000.0
+}
+
+test "the spur is the peak with the most power in its bins, though another has a higher level" {
+  // The peak at 200 stands on bins of 3, and the one at 100 has the highest of all noise bins.
+  shelf = List.filled_by(107, n => (150 + n, 3.0))
+  spectrum = flat_except(shelf + [(30, 100_001.0), (100, 970.0), (200, 958.0)])
+  expect tones.measure(spectrum, 1).others.map(peak => peak.top) == [100, 200]
+  expect ratios_in(spectrum, 1).sfdr == 100_000.0 / 1000.0
 }

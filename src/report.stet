@@ -71,7 +71,7 @@ fn describe_offset(found: Analysis) -> Text {
 
 fn describe_tone(found: Analysis) -> Text {
   peak = found.tones.main else return "none found"
-  power = found.budget.tone.power
+  power = peak.level
   amplitude = significant((2.0 * power).sqrt())
   "{found.axis.format_bins(peak.position)} Hz, {format_decibels(power)} dB, amplitude {amplitude}"
 }

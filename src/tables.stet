@@ -31,13 +31,14 @@ fn remarks(overtone: Overtone) -> Text {
 }
 
 pub fn harmonics(found: Analysis) -> Text {
+  tone = found.tones.main else return ""
   var rows = List<List<Text>>()
   for overtone in found.tones.overtones {
     rows.push([
       "{overtone.harmonic.order}",
       found.axis.format_bins(overtone.harmonic.position),
       level(overtone.share),
-      level(overtone.share, found.budget.tone.power),
+      level(overtone.share, tone.level),
       remarks(overtone),
     ])
   }
@@ -46,14 +47,15 @@ pub fn harmonics(found: Analysis) -> Text {
 }
 
 pub fn other_tones(found: Analysis) -> Text {
+  tone = found.tones.main else return ""
   others = found.tones.others
   var rows = List<List<Text>>()
   for i, peak in others.first_items(max_other_tones) {
     rows.push([
       "{i + 1}",
       found.axis.format_bins(peak.position),
-      format_decibels(peak.power),
-      format_decibels(peak.power / found.budget.tone.power),
+      format_decibels(peak.level),
+      format_decibels(peak.level / tone.level),
     ])
   }
 

@@ -37,6 +37,7 @@ pub table Clarity | remark: Str {
 pub data Overtone { harmonic: Harmonic, share: Share, clarity: Clarity }
 
 // `others` are the peaks that are neither the main tone nor one of its harmonics, strongest first.
+// `runner_up` is the peak whose bins hold the most power, apart from the main tone.
 pub data Tones {
   main: Peak?,
   runner_up: Peak?,
@@ -154,7 +155,8 @@ pub fn measure(spectrum: Spectrum, highest_order: Size) -> Tones {
   })
 
   others = found[1..].filter(peak => not located.any(harmonic => is_at(peak, harmonic)))
-  Tones { main: tone, runner_up: found.get(1), overtones, others, split }
+  runner_up = found[1..].max_by(peak => peak.power)
+  Tones { main: tone, runner_up, overtones, others, split }
 }
 
 // Where the power goes.

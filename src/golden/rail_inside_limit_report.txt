@@ -8,7 +8,7 @@ Levels       0 dB is a mean square of 1, in the samples' own unit
 
 Total        -4.20 dB, RMS 0.616624
 Offset       0.138648 (it has the bins below 125.0 Hz)
-Main tone    443.0 Hz, -4.44 dB, amplitude 0.848315
+Main tone    443.0 Hz, -4.44 dB, amplitude 0.848314
 Noise floor  -89.29 dB/Hz (the median of the noise bins; their mean is -81.70)
 SNR          42.40 dB (42.16 if the floor goes on under the other bins)
 THD          -43.11 dB, 0.6994%
@@ -23,8 +23,8 @@ Harmonic      Hz      dB     dBc
 3         1329.0  -51.07  -46.63
 
 Other tone      Hz      dB     dBc
-1           1770.4  -51.73  -47.29
-2           2219.6  -53.26  -48.82
+1           1770.4  -51.99  -47.56
+2           2219.6  -53.60  -49.17
 
 Counted as  Bins      dB  % of power
 offset         4  -16.91      5.3568

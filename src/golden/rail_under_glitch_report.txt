@@ -23,12 +23,12 @@ Harmonic      Hz     dB     dBc
 3         1329.0  19.39  -42.87
 
 Other tone      Hz     dB     dBc
-1           1771.7  18.46  -43.81
-2           2215.4  17.96  -44.30
-3           2658.2  16.51  -45.76
-4           3103.7  15.68  -46.59
-5           3549.7  15.01  -47.25
-6           3980.0  11.63  -50.63
+1           1771.7  18.36  -43.90
+2           2215.4  17.85  -44.41
+3           2658.2  16.36  -45.90
+4           3103.7  15.49  -46.77
+5           3549.7  14.83  -47.43
+6           3980.0  11.39  -50.87
 
 Counted as  Bins     dB  % of power
 offset         4  49.33      4.8424

@@ -22,7 +22,7 @@ Harmonic      Hz      dB     dBc
 3         424.00  -27.44  -30.45  folded
 
 Other tone     Hz      dB     dBc
-1           80.00  -30.95  -33.96
+1           80.00  -30.97  -33.98
 
 Counted as  Bins      dB  % of power
 offset         2  -59.49      0.0001

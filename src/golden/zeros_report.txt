@@ -8,10 +8,10 @@ Levels       0 dB is a mean square of 1, in the samples' own unit
 
 Total        82.75 dB, RMS 13728.8
 Offset       -23.6502 (it has the bins below 125.0 Hz)
-Main tone    442.8 Hz, 82.63 dB, amplitude 19153.1
+Main tone    442.8 Hz, 82.63 dB, amplitude 19148.4
 Noise floor  19.64 dB/Hz (the median of the noise bins; their mean is 31.64)
-SNR          16.14 dB (16.05 if the floor goes on under the other bins)
-THD          -26.39 dB, 4.792%
+SNR          16.13 dB (16.05 if the floor goes on under the other bins)
+THD          -26.39 dB, 4.793%
 SINAD        15.74 dB
 SFDR         19.06 dB
 
