@@ -646,6 +646,30 @@ test "a difference is still clipped by its own flat top, or by the limits that w
   })
 }
 
+test "a spreadsheet's error is a gap in a column that's read, and never hides its row"
+    with scenarios {
+  (name, options) = each(
+    ("error_lines", ""),
+    ("error_fields", "--column a --minus b"),
+    ("error_in_other_column", "--column v --minus ref"),
+  )
+  with_tool(() => {
+    expect run_command("{short_options} {options}", golden_table(name))
+      == CommandResult { stdout: golden_text("{name}_report.txt") }
+  })
+}
+
+test "a spreadsheet's error in place of a time is refused" with scenarios {
+  with_tool(
+    () => expect_refusal(
+      "--time t --time-unit us --column v {table_options}",
+      golden_table("error_for_time"),
+      1,
+      "line 347 has a time that isn't a finite number: #N/A",
+    )
+  )
+}
+
 test "the help lists --minus" with scenarios {
   with_tool(() => { expect run_command("--help").stdout.contains("--minus C") })
 }
