@@ -1,3 +1,5 @@
+import ./signals { spreadsheet_errors }
+
 fn contents_of(text: Str, choice: Choice) -> Contents {
   var reader = Reader(choice)
   for index, line in text.lines() { reader.add_line(index + 1, line) }
@@ -109,4 +111,59 @@ test "the column that's subtracted has to be there once, and be neither of the o
     expect contents_of(header, Choice { ..choose, minus: samples }) fails BadChoice.minus_is_samples
     expect contents_of(header, Choice { ..choose, minus: times }) fails BadChoice.minus_is_times
   }
+}
+
+// The samples and the steps, or else why the table is refused.
+fn outcome_of(text: Str, choice: Choice) -> Text {
+  contents = contents_of(text, choice) catch e { return "{e}" }
+  "{contents.samples} {contents.timeline.steps}"
+}
+
+table Cell | text: Str {
+  number   | "7"
+  empty    | ""
+  bare     | "NA"
+  padded   | " NA "
+  quoted   | `"NA"`
+}
+
+type Rows = List<(Cell, Cell, Cell)> where it.size <= 5
+
+test "a table reads the same with a spreadsheet's error for each NA, wherever that is" (
+  rows: Rows,
+  separator: Separator,
+  pick: u8,
+) {
+  between = "{Char(separator.byte)}"
+  header = each("", "NA{between}b{between}c\n")
+  lines = rows.map(((a, b, c)) => "{a.text}{between}{b.text}{between}{c.text}\n")
+
+  // All but the first of these last rows are refused, unless the table has no other.
+  text = header + lines.join("") + each("", "NA", "{between}NA", "NA{between}\"7")
+  word = spreadsheet_errors[pick % 7]
+  last = if header.is_empty() { "3" } else { "c" }
+  for choice in [
+    Choice { samples: "1" },
+    Choice { samples: "2" },
+    Choice { samples: last },
+    Choice { samples: last, minus: "1" },
+    Choice { samples: last, times: "1" },
+    Choice { samples: "1", times: "2" },
+  ] {
+    expect outcome_of(text.replace("NA", word), choice).replace(word, "NA")
+      == outcome_of(text, choice)
+  }
+}
+
+test "any other line that starts with # is a comment, before the first row or after it" {
+  word = each(spreadsheet_errors)
+  between = each("\t", ";", ",", " ")
+  start = each("#", "#1", "{word}s", "#{word}", word.lower_ascii(), word[..word.size - 1])
+  comment = "{start}{between}{word}\n"
+  expect samples_in("{comment}1{between}2\n{comment}3{between}4", "2") == "2 4"
+}
+
+test "an error that's followed by words is a comment, unless that makes it a whole field" {
+  expect samples_in("1,2\n#N/A is a gap\n#N/A;5\n3,4", "2") == "2 4"
+  expect samples_in("1 2\n#N/A is a gap\n3 4", "2") fails BadTable.ragged(2, 4, 2)
 }

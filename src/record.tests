@@ -1,3 +1,5 @@
+import ./signals { spreadsheet_errors }
+
 fn read_samples(text: Str) -> List<F64> {
   var record = Record {}
   for index, line in text.lines() { record.add_line(index + 1, line) }
@@ -11,6 +13,14 @@ test "numbers are read in the usual forms, and comments are passed over" {
 test "a missing sample keeps its place" {
   samples = read_samples("1\n{each("", "  ", "nan", "NaN", "-nan", "NA")}\n2")
   expect samples.size == 3 and samples[1].is_nan() and samples[2] == 2.0
+}
+
+test "a spreadsheet's error is a gap if it's the whole line, and spelled just so" {
+  word = each(spreadsheet_errors)
+  expect "{read_samples("1\n{word}\n \t{word} \n2")}" == "[1, NaN, NaN, 2]"
+  comment =
+    each("{word} is a gap", "{word},1", "#{word}", word.lower_ascii(), word[..word.size - 1])
+  expect read_samples("1\n{comment}\n2") == [1.0, 2.0]
 }
 
 test "an infinity is a sample, and not a gap" {

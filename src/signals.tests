@@ -31,6 +31,10 @@ pub fn flat_except(heights: [(Int, F64)]) -> Spectrum {
   spectrum
 }
 
+pub const spreadsheet_errors: List<Text> = [
+  "#N/A", "#DIV/0!", "#VALUE!", "#REF!", "#NAME?", "#NUM!", "#NULL!",
+]
+
 pub fn is_within(actual: F64, expected: F64, tolerance: F64) -> Bool {
   (actual - expected).abs() <= tolerance
 }
