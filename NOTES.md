@@ -1,6 +1,10 @@
 # Notes
 
 ## Open questions
+- Is a note such as `#N/A marks a lost sample` a comment in a table? It isn't where spaces part the
+  fields, since its first field is then an error. Nor is it ahead of the first row, where its own spaces
+  make it look just like such a row. It's read as it would be with `NA`, which mostly gets the table
+  refused. `--skip` passes over one at the top.
 - Is a row clipped when one of the two columns of `--minus` is? The ticket doesn't speak of clipping,
   and a probe that's at its rail leaves a difference that looks sound but is wrong. Rule 1 outranks the
   ticket, so the row counts as clipped. Only there does the report differ from that of the differences
@@ -40,6 +44,7 @@
 15. A difference is always of two fields of the same row, in the order given.
 16. A signal that's the same in both columns adds nothing to the spectrum.
 17. `--minus` costs no time or memory unless it's given.
+18. No averaged segment spans a spreadsheet's error in a column that's read.
 
 ## Other rules
 - Segments start afresh right after each missing or clipped sample. The overlap is rounded down to
@@ -77,8 +82,9 @@
 - Steps are judged once every row has been read, so a row that can't be read is reported first. A step
   of 0 or less counts toward the median, and is refused in its turn among those that are too short.
 - A given rate may be off by 1% of the measured one. The measured one has to be in range even then.
-- A row whose first field starts with `#` is a comment. But after the first row of a table with tabs, a
-  line that has a tab before its `#` and the right number of fields is a row, whose first field is empty.
+- In a table with tabs, a line that has a tab before its `#` may be a row whose first field is empty. It
+  is if that `#` begins a field that's a spreadsheet's error, or if the line comes after the first row
+  and has the right number of fields.
 - In a tie, the measured rate goes to the even digit, so steps of 1,024 µs give 976.562 Hz. A dropout's
   samples go up, so a step of 2.5 samples has 2 missing.
 - With `--minus`, a row with one field missing and the other clipped is missing. `inf` less `inf` is

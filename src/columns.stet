@@ -148,10 +148,19 @@ spec fn is_sample_of(sample: F64, line: [u8], layout: Layout) -> Bool {
   identical(sample, differences.subtract(plus, minus))
 }
 
-fn Reader.is_comment(self, line: [u8]) -> Bool {
-  claim if result { line.trim().starts_with("#") }
+// Whether the first field that isn't blank is a spreadsheet's error. The rest of the line isn't
+// split, since it may have an unclosed quote.
+fn Reader.begins_with_error(self, line: [u8]) -> Bool {
+  separator = @layout?.separator else fields.find_separator(line)
+  record.is_spreadsheet_error(line.trim().cut(separator.byte).0.trim())
+}
 
-  if not line.trim().starts_with("#") { return false }
+fn Reader.is_comment(self, line: [u8]) -> Bool {
+  claim if result {
+    line.trim().starts_with("#") and not @begins_with_error(line)
+  }
+
+  if not line.trim().starts_with("#") or @begins_with_error(line) { return false }
 
   // What looks like an indented comment may be a row whose first field is empty.
   layout = @layout else return true

@@ -41,7 +41,8 @@ test "a blank line is a missing sample, unless it's before the header" {
 
 test "a row whose first field is empty isn't shifted, or taken for a comment" {
   expect samples_in("a\tb\t1\n\tb\t2\n\t#7\t3\n\t# note\n # a\tb\t4", "3") == "1 2 3"
-  expect samples_in("a\t1\n\t#N/A", "2") fails BadTable.bad_sample(2, "#N/A")
+  expect samples_in("a\t1\n\t#N/A", "2") == "1 NaN"
+  expect samples_in("a\t1\n\t#7", "2") fails BadTable.bad_sample(2, "#7")
 }
 
 test "a row with more or fewer fields than the first, or an unclosed quote, is refused" {

@@ -20,7 +20,7 @@ type Order = Int where 1 <= it
 type LineCount = Int where 0 <= it
 
 // Averages the spectra of a recording, and reports its tones, harmonics, noise and distortion.
-// FILE, or standard input, has one sample on each line. A blank line, nan or NA marks a gap.
+// FILE, or standard input, has one sample on each line. A blank line, nan, NA or #N/A is a gap.
 // With --column it's a table, separated by tabs, semicolons, commas or spaces.
 data Options {
   file: cli.FileOrDash?,

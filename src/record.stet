@@ -28,10 +28,20 @@ const quoted_bytes = 40
 // As much of a word as a message shows.
 pub fn quote(word: [u8]) -> Text { word.first_items(quoted_bytes).utf8_lossy() }
 
+// What a spreadsheet writes in a cell that has no value. It looks like a comment, but it's a gap.
+pub fn is_spreadsheet_error(word: [u8]) -> Bool {
+  ["#N/A", "#DIV/0!", "#VALUE!", "#REF!", "#NAME?", "#NUM!", "#NULL!"].any(
+    error => word == error.bytes
+  )
+}
+
 // This runs for every line, and a call would add 2% to the whole run.
 pub inline fn parse_sample(word: [u8]) -> F64? {
   if word.to_float() is some(number) { return number }
-  if word.is_empty() or word.equals_no_case_ascii("na") { return F64.nan() }
+  if word.is_empty() or word.equals_no_case_ascii("na") or is_spreadsheet_error(word) {
+    return F64.nan()
+  }
+
   word.to_inf_or_nan()
 }
 
@@ -46,7 +56,8 @@ spec fn is_readable(word: [u8]) -> Bool {
 pub fn Record.add_line(edit self, line_number: Size, line: [u8]) {
   // Only a comment is passed over. Any other line takes a sample's place, or is refused.
   claim if succeeds {
-    @samples.size == old @samples.size + if line.trim().starts_with("#") { 0 } else { 1 }
+    is_comment = line.trim().starts_with("#") and not is_spreadsheet_error(line.trim())
+    @samples.size == old @samples.size + if is_comment { 0 } else { 1 }
   }
 
   // A line is refused exactly when it can't be read, and the earlier samples stay as they were.
@@ -54,15 +65,15 @@ pub fn Record.add_line(edit self, line_number: Size, line: [u8]) {
   claim @samples.size >= old @samples.size
   claim identical(@samples[..old @samples.size], old @samples)
 
-  // A number is taken at its value, and a blank line is a gap.
+  // A number is taken at its value, and a blank line or a spreadsheet's error is a gap.
   claim if @samples.size > old @samples.size {
     added = @samples[old @samples.size]
     (if line.trim().to_float() is some(number) { identical(added, number) })
-      and (if line.trim().size == 0 { added.is_nan() })
+      and (if line.trim().size == 0 or is_spreadsheet_error(line.trim()) { added.is_nan() })
   }
 
   word = line.trim()
-  if word.starts_with("#") { return }
+  if word.starts_with("#") and not is_spreadsheet_error(word) { return }
   sample = parse_sample(word) else fail BadLine { number: line_number, start: quote(word) }
   @samples.push(sample)
 }
