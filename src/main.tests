@@ -635,14 +635,33 @@ test "no segment has a row in which either probe is clipped, though its differen
   })
 }
 
-test "a difference is still clipped by its own flat top, or by the limits that were given"
+test "a difference isn't clipped by its own flat top, or by the limits that were given"
     with scenarios {
   // In floats, these are 0.9000000000000001, 0.8999999999999999 and 0.9.
   input = probes_around(["1.1,0.2", "1.2,0.3", "1.3,0.4"])
   with_tool(() => {
-    expect run_command("{probe_options} -r 1", input).stdout.contains("3 samples at or above 0.9 (")
+    flat = run_command("{probe_options} -r 1", input).stdout
+    expect flat.contains("0 samples (no flat tops were found") and not flat.contains("exactly")
     beyond = run_command("{probe_options} -r 1 -c 2", probes_around(["1,-1"])).stdout
-    expect has_row(beyond, "Clipped 1 sample at or below -2, or at or above 2")
+    expect has_row(beyond, "Clipped 0 samples at or below -2, or at or above 2")
+  })
+}
+
+test "a difference that's too large to hold is clipped" with scenarios {
+  input = probes_around(["1e308,-1e308", "-1e308,1e308"])
+  clip = each("auto", "none", "1.5e308")
+  with_tool(() => {
+    output = run_command("{probe_options} -r 1 -c {clip}", input).stdout
+    expect output.contains("Clipped      2 samples")
+    expect has_row(output, "Segments 2 averaged, covering 32 samples")
+  })
+}
+
+test "the recorder's true limits leave out only the rows that it clipped" with scenarios {
+  options = "{short_options} --column 1 --minus 2 -c 0:4095"
+  with_tool(() => {
+    expect run_command(options, golden_table("twelve_bit_probes"))
+      == CommandResult { stdout: golden_text("twelve_bit_probes_report.txt") }
   })
 }
 
