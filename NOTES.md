@@ -5,19 +5,12 @@
   fields, since its first field is then an error. Nor is it ahead of the first row, where its own spaces
   make it look just like such a row. It's read as it would be with `NA`, which mostly gets the table
   refused. `--skip` passes over one at the top.
-- Is a row clipped when one of the two columns of `--minus` is? The ticket doesn't speak of clipping,
-  and a probe that's at its rail leaves a difference that looks sound but is wrong. Rule 1 outranks the
-  ticket, so the row counts as clipped. Only there does the report differ from that of the differences
-  worked out by hand.
-- Should `--clip` still apply to the difference too? It does, since the ticket makes that the sample.
-  But then `--clip 0:4095` leaves out every negative difference, and `--clip 1` one of 0.6 and -0.6,
-  though the recorder clipped neither. Holding just the columns to it would suit those records better.
 - Should the warnings of missed clipping and of zeros look at each column too? They look only at the
   differences, which the report is of. So a dropout that fills just one column with zeros gets none.
 
 ## Rules that must always hold
 1. No segment that is averaged spans a gap or includes a clipped sample. With `--minus`, that goes for
-   the samples of both columns, as well as their differences.
+   the samples of both columns.
 2. The number of segments that the report states is the number that was averaged, and no segment
    that fits is left out.
 3. Each frequency bin counts toward exactly one of offset, tone, harmonic or noise.
@@ -36,8 +29,8 @@
 10. A report has the warning about THD exactly when a harmonic's row says that it's hidden or overlaps
     something.
 11. A table gets exactly the report that its samples would get as a bare column, at the same rate, with
-    `nan` for each missing one. With `--minus`, a row that has a clipped field stands as `inf`, and the
-    report also names any limit that was guessed for a column.
+    `nan` for each missing one. With `--minus`, that's the report with `--clip none`, in which a row that
+    has a clipped field stands as `inf`, but it names the columns' limits.
 12. No averaged segment spans a dropout.
 13. No row of samples is ever passed over, or read from the wrong column.
 14. A long dropout costs no more time or memory than a short one.
@@ -88,5 +81,5 @@
 - In a tie, the measured rate goes to the even digit, so steps of 1,024 µs give 976.562 Hz. A dropout's
   samples go up, so a step of 2.5 samples has 2 missing.
 - With `--minus`, a row with one field missing and the other clipped is missing. `inf` less `inf` is
-  clipped, and so is a difference that's too large for a float.
+  clipped.
 - With `--minus`, a column's flat top is any three rows in a row, even across a dropout from `--time`.

@@ -7,7 +7,7 @@ import ./segments
 pub data Reading { word: [u8], value: F64 }
 
 // Numbers are subtracted as they're written. In floats, what's common to both would leave its
-// rounding behind, and equal differences wouldn't make a flat top.
+// rounding behind.
 pub fn subtract(plus: Reading, minus: Reading) -> F64 {
   claim if plus.value.is_nan() or minus.value.is_nan() {
     result.is_nan()

@@ -3,7 +3,7 @@ import cli
 import io
 import ./analysis { Settings }
 import ./bands { Band }
-import ./clipping
+import ./clipping { Limits }
 import ./columns { Choice }
 import ./differences { Rails }
 import ./record { Record }
@@ -68,6 +68,11 @@ Options is cli.Cli {
 fn Options.settings(self, rate: Rate) -> Settings {
   method = Method { shape: Shape.overlapping(@segment, @overlap), window: @window }
   Settings { rate, method, clip: @clip, highest_order: @harmonics, bands: @bands }
+}
+
+// A difference was never recorded, so only its columns can clip.
+fn Options.record_clip(self) -> clipping.Rule {
+  if @minus is none { @clip } else { :given(Limits {}) }
 }
 
 const refused: u8 = 1
@@ -146,12 +151,15 @@ fn read_record(options: Options) -> Input {
 }
 
 // A spectrum is only ever taken of the record that was read, by the method and limits that were
-// asked for.
+// asked for. Differences get no limits.
 claim before welch.estimate(samples, limits, method, _) {
   any cli.read<Options>(_, _, _, _, _) returned options {
     method.window == options.window
       and method.shape == Shape.overlapping(options.segment, options.overlap)
-      and identical(limits, options.clip.limits_for(samples))
+      and identical(
+        limits,
+        if options.minus is none { options.clip.limits_for(samples) } else { Limits {} },
+      )
   }
 }
 
@@ -220,7 +228,7 @@ fn main() -> u8 {
   }
 
   settings = options.settings(rate)
-  survey = analysis.survey(recording, settings.clip, rails)
+  survey = analysis.survey(recording, options.record_clip(), rails)
   found = analysis.analyze(recording, survey.limits, settings) catch e {
     // The user needs to know whether gaps or clipping were to blame, and which limits were used.
     if e is segments.Refusal(:no_clean_stretch(_)) {

@@ -874,12 +874,13 @@ test "a table with --minus gets the report of its bare differences, whatever bot
   is_timed: Bool,
 ) with scenarios {
   rows = probe_rows(events, hum_level)
-  options = "-n 16 -w hann -c {rail}e-3"
+  options = "-n 16 -w hann"
   pace = if is_timed { "--time t" } else { "-r 1" }
   with_tool(() => {
-    outcome = run_command("{options} {pace} --column a --minus b", probe_table(rows))
-    expect outcome.exit_code == 0
-    expect outcome == run_command("{options} -r 1", model_differences(rows, is_timed))
+    outcome = run_command("{options} -c {rail}e-3 {pace} --column a --minus b", probe_table(rows))
+    bare = run_command("{options} -c none -r 1", model_differences(rows, is_timed)).stdout
+    limits = "at or below -{rail / 1000}, or at or above {rail / 1000}"
+    expect outcome == CommandResult { stdout: bare.replace("(no limits)", limits) }
   })
 }
 

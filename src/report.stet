@@ -25,12 +25,11 @@ fn describe_limits(limits: Limits, place: Str = "") -> List<Text> {
 
 fn describe_clipping(survey: Survey, rule: clipping.Rule) -> Text {
   count = sample_count(survey.clipped)
-  var sides = describe_limits(survey.limits)
-
-  // Limits that were given are the same for the columns as for their difference.
-  if rule is :guess {
-    sides += describe_limits(survey.rails.plus, " in --column")
-    sides += describe_limits(survey.rails.minus, " in --minus")
+  sides = match rule {
+    :given(limits) => describe_limits(limits)
+    :guess => describe_limits(survey.limits)
+      + describe_limits(survey.rails.plus, " in --column")
+      + describe_limits(survey.rails.minus, " in --minus")
   }
 
   levels = sides.join(", or ")
