@@ -666,6 +666,14 @@ test "the recorder's true limits leave out only the rows that it clipped" with s
   })
 }
 
+test "zeros in one probe and missed clipping in the other each get a warning" with scenarios {
+  options = "--time t --time-unit us --column a --minus b -c 1 {table_options}"
+  with_tool(() => {
+    expect run_command(options, golden_table("faulty_probes"))
+      == CommandResult { stdout: golden_text("faulty_probes_report.txt") }
+  })
+}
+
 test "a spreadsheet's error is a gap in a column that's read, and never hides its row"
     with scenarios {
   (name, options) = each(
