@@ -968,3 +968,43 @@ test "a row is clipped exactly when one of its probes is, whatever its differenc
     expect apart_from_probes(outcome) == apart_from_probes(bare)
   })
 }
+
+fn warnings_in(outcome: CommandResult) -> List<Text> {
+  outcome.stdout.lines().filter(line => line.starts_with("Warning")).map(line => "{line}")
+}
+
+// The warnings of clipping and of zeros that a column gets alone, with its option's name put in.
+fn warnings_alone(options: Str, input: Str, option: Str) -> List<Text> {
+  outcome = run_command(options, input)
+  expect outcome.exit_code == 0
+  warnings_in(outcome)
+    .filter(line => line.contains(" samples are "))
+    .map(line => line.replace(" samples are ", " samples in {option} are "))
+}
+
+test "each probe that varies gets the warnings that it would get alone, ahead of the rest" (
+  seed: u64,
+  is_timed: Bool,
+) with scenarios {
+  rows = faulty_rows(seed)
+  input = probe_table(rows)
+  pace = if is_timed { "--time t" } else { "-r 1" }
+  options = "-n 16 {pace} -c {each("auto", "0:9e-3", "1e-2", "none")}"
+  with_tool(() => {
+    outcome = run_command("{options} --column a --minus b", input)
+    if outcome.stderr.contains("no segment fits") { return }
+
+    var expected = List<Text>()
+    if varies(rows.map(row => row.plus)) {
+      expected += warnings_alone("{options} --column a", input, "--column")
+    }
+
+    if varies(rows.map(row => row.minus)) {
+      expected += warnings_alone("{options} --column b", input, "--minus")
+    }
+
+    warnings = warnings_in(outcome)
+    expect warnings == expected + warnings.filter(line => not line.contains(" samples in --"))
+    expect outcome.exit_code == 0
+  })
+}
