@@ -5,8 +5,6 @@
   fields, since its first field is then an error. Nor is it ahead of the first row, where its own spaces
   make it look just like such a row. It's read as it would be with `NA`, which mostly gets the table
   refused. `--skip` passes over one at the top.
-- Should the warnings of missed clipping and of zeros look at each column too? They look only at the
-  differences, which the report is of. So a dropout that fills just one column with zeros gets none.
 
 ## Rules that must always hold
 1. No segment that is averaged spans a gap or includes a clipped sample. With `--minus`, that goes for
@@ -25,12 +23,13 @@
    - The tone is so weak that the estimate of that noise matters. README.md says how far off it can be.
 7. A line that can't be read is never skipped or taken for a number.
 8. A warning never changes a figure, the segments averaged or the exit status.
-9. A run of 16 zeros that doesn't count as clipped is never in a reported record without a warning.
+9. A run of 16 zeros that doesn't count as clipped is never in a reported record without a warning,
+   unless there's `--minus` and it's in a column that never varies.
 10. A report has the warning about THD exactly when a harmonic's row says that it's hidden or overlaps
     something.
 11. A table gets exactly the report that its samples would get as a bare column, at the same rate, with
     `nan` for each missing one. With `--minus`, that's the report with `--clip none`, in which a row that
-    has a clipped field stands as `inf`, but it names the columns' limits.
+    has a clipped field stands as `inf`, but it names the columns' limits and has their warnings.
 12. No averaged segment spans a dropout.
 13. No row of samples is ever passed over, or read from the wrong column.
 14. A long dropout costs no more time or memory than a short one.
@@ -38,6 +37,7 @@
 16. A signal that's the same in both columns adds nothing to the spectrum.
 17. `--minus` costs no time or memory unless it's given.
 18. No averaged segment spans a spreadsheet's error in a column that's read.
+19. With `--minus`, no column that varies loses a warning of clipping or zeros that it would get alone.
 
 ## Other rules
 - Segments start afresh right after each missing or clipped sample. The overlap is rounded down to
@@ -83,3 +83,5 @@
 - With `--minus`, a row with one field missing and the other clipped is missing. `inf` less `inf` is
   clipped.
 - With `--minus`, a column's flat top is any three rows in a row, even across a dropout from `--time`.
+  Its warnings are still those that it would get alone, where a dropout parts them.
+- A column never varies if all of its finite samples are equal, whatever is missing or `inf`.

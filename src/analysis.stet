@@ -1,10 +1,11 @@
 // Takes a record through each stage, and gathers what the report needs.
 import ./bands { Band }
 import ./caveats { Caveat }
-import ./clipping { Limits, PileUp }
-import ./differences { Rails }
+import ./clipping { Limits }
+import ./differences { ProbeSuspicions, Rails }
 import ./quality { Floor, Ratios }
-import ./record { Record, ZeroRuns }
+import ./record { Record }
+import ./suspicions { Suspicions }
 import ./tones { Budget, Tones }
 import ./units { Axis, Rate }
 import ./welch { Method, Spectrum }
@@ -25,14 +26,18 @@ pub data Survey {
   limits: Limits,
   rails: Rails,
   clipped: Int,
-  suspicions: List<PileUp>,
-  zero_runs: ZeroRuns?,
+  suspicions: Suspicions,
+  in_probes: ProbeSuspicions,
 }
 
-pub fn survey(recording: Record, clip: clipping.Rule, rails: Rails = Rails {}) -> Survey {
+pub fn survey(
+  recording: Record,
+  clip: clipping.Rule,
+  rails: Rails = Rails {},
+  in_probes: ProbeSuspicions = ProbeSuspicions {},
+) -> Survey {
   samples = recording.samples
   limits = clip.limits_for(samples)
-  zero_runs = if limits.clips(0.0) { none } else { record.find_zero_runs(samples) }
   Survey {
     samples: samples.size + recording.omitted(),
     gaps: record.count_gaps(samples),
@@ -40,11 +45,8 @@ pub fn survey(recording: Record, clip: clipping.Rule, rails: Rails = Rails {}) -
     limits,
     rails,
     clipped: samples.count(sample => limits.clips(sample)),
-    suspicions: clip.suspicions(samples, limits),
-    zero_runs: zero_runs.map(runs => ZeroRuns {
-      ..runs,
-      first: runs.first + recording.omitted_before(runs.first),
-    }),
+    suspicions: suspicions.find(recording, clip, limits),
+    in_probes,
   }
 }
 

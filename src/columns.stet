@@ -115,20 +115,16 @@ fn Layout.new(choice: Choice, line_number: Size, line: [u8]) -> Layout {
   Layout { separator, field_count: row.size, samples_at, times_at, minus_at }
 }
 
-// If there's a column of times, each sample has its time in `timeline`.
+// If there's a column of times, each sample has its time in `timeline`. `probes` stays empty unless
+// a column is subtracted.
 pub data Contents {
   samples: List<F64> = [],
   timeline: Timeline = Timeline(),
+  probes: Probes = Probes {},
   rails: Rails = Rails {},
 }
 
-// `probes` stays empty unless a column is subtracted.
-pub type Reader {
-  choice: Choice,
-  layout: Layout? = none,
-  contents: Contents = Contents {},
-  probes: Probes = Probes {},
-}
+pub type Reader { choice: Choice, layout: Layout? = none, contents: Contents = Contents {} }
 
 pub fn Reader.new(take choice: Choice) -> Reader { Reader { choice } }
 
@@ -198,7 +194,7 @@ pub fn Reader.add_line(edit self, line_number: Size, line: [u8]) {
     }
   }
 
-  // A difference's two fields are kept too, to be checked for clipping.
+  // A difference's two fields are kept too, to be checked for faults.
   claim if succeeds
       and is_row
       and is_past_header
@@ -206,8 +202,8 @@ pub fn Reader.add_line(edit self, line_number: Size, line: [u8]) {
       and layout.minus_at is some(at) {
     reading_at(layout.samples_at, line, layout) is some(plus)
       and reading_at(at, line, layout) is some(minus)
-      and identical(@probes.plus, old @probes.plus + [plus.value])
-      and identical(@probes.minus, old @probes.minus + [minus.value])
+      and identical(@contents.probes.plus, old @contents.probes.plus + [plus.value])
+      and identical(@contents.probes.minus, old @contents.probes.minus + [minus.value])
   }
 
   if @is_comment(line) { return }
@@ -223,7 +219,7 @@ pub fn Reader.add_line(edit self, line_number: Size, line: [u8]) {
 
 fn Reader.add_gap(edit self) {
   @contents.samples.push(F64.nan())
-  if @choice.minus is not none { @probes.add(F64.nan(), F64.nan()) }
+  if @choice.minus is not none { @contents.probes.add(F64.nan(), F64.nan()) }
 }
 
 fn read_field(field: Field, line_number: Size) -> Reading {
@@ -249,7 +245,7 @@ fn Reader.add_row(edit self, line_number: Size, line: [u8]) {
   if layout.minus_at is some(at) {
     minus = read_field(row[at], line_number)
     @contents.samples.push(differences.subtract(plus, minus))
-    @probes.add(plus.value, minus.value)
+    @contents.probes.add(plus.value, minus.value)
   } else {
     @contents.samples.push(plus.value)
   }
@@ -259,13 +255,15 @@ pub fn Reader.finish(take self, clip: clipping.Rule) -> Contents {
   claim if succeeds and old @choice.minus is none { identical(result, old @contents) }
   claim if succeeds and old @choice.minus is not none {
     any differences.mark_clipped(_, probes, rule) returned rails {
-      identical(probes, old @probes) and identical(rule, clip) and identical(result.rails, rails)
+      identical(probes, old @contents.probes)
+        and identical(rule, clip)
+        and identical(result.rails, rails)
     }
   }
 
   if @layout is none { fail BadTable.no_rows }
   if @choice.minus is not none {
-    @contents.rails = differences.mark_clipped(edit @contents.samples, @probes, clip)
+    @contents.rails = differences.mark_clipped(edit @contents.samples, @contents.probes, clip)
   }
 
   @contents

@@ -1,7 +1,9 @@
 // Subtracts one column's samples from another's.
 import ./clipping { Limits }
 import ./decimals
+import ./record { Record }
 import ./segments
+import ./suspicions { Suspicions }
 
 // A field's sample, and the word that it was read from.
 pub data Reading { word: [u8], value: F64 }
@@ -87,4 +89,24 @@ pub fn mark_clipped(edit samples: [F64], probes: Probes, clip: clipping.Rule) ->
   }
 
   rails
+}
+
+pub data ProbeSuspicions { plus: Suspicions = Suspicions {}, minus: Suspicions = Suspicions {} }
+
+// A fault in one probe needn't show in the differences. `column` is the record that the probe would
+// be by itself, with any dropouts.
+pub fn suspect_probe(column: Record, clip: clipping.Rule) -> Suspicions {
+  // A column that varies is under just the suspicions that it would be alone.
+  claim if is_steady(column.samples) {
+    result == Suspicions {}
+  } else {
+    identical(result, suspicions.find(column, clip, clip.limits_for(column.samples)))
+  }
+
+  level = column.samples.first_where(sample => sample.is_finite()) else return Suspicions {}
+  if column.samples.all(sample => sample == level or not sample.is_finite()) {
+    return Suspicions {}
+  }
+
+  suspicions.find(column, clip, clip.limits_for(column.samples))
 }

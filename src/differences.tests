@@ -53,3 +53,14 @@ test "a steady reference isn't a flat top, but it's held to the limits that were
 }
 
 expect marked([9.0, F64.nan()], [F64.nan(), 9.0], :given(Limits { high: 5.0 })) == "NaN NaN"
+
+test "a column that never varies is under no suspicion, whatever its level and its gaps" {
+  samples = List.filled(20, each(0.0, 2.5)) + [F64.nan(), F64.infinity()]
+  clip = each(clipping.Rule.guess, clipping.Rule.given(Limits { low: -9.0, high: 9.0 }))
+  expect suspect_probe(Record { samples }, clip) == Suspicions {}
+}
+
+test "one sample that differs is enough for a column to be suspected" {
+  samples = List.filled(20, 0.0) + [1.0]
+  expect suspect_probe(Record { samples }, :given(Limits {})).zero_runs?.count == 20
+}

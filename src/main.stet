@@ -5,7 +5,7 @@ import ./analysis { Settings }
 import ./bands { Band }
 import ./clipping { Limits }
 import ./columns { Choice }
-import ./differences { Rails }
+import ./differences { ProbeSuspicions, Rails, suspect_probe }
 import ./record { Record }
 import ./report
 import ./segments { Percent, Shape }
@@ -101,18 +101,30 @@ fn read_table(options: Options, choice: Choice) -> columns.Contents {
   reader.finish(options.clip)
 }
 
-// A record, the rate that's in use for it, and the limits of any columns that it's the difference
-// of.
-data Input { recording: Record, rate: Rate, rails: Rails = Rails {} }
+// A record, the rate that's in use for it, and what was found in any columns that it's the
+// difference of.
+data Input {
+  recording: Record,
+  rate: Rate,
+  rails: Rails = Rails {},
+  in_probes: ProbeSuspicions = ProbeSuspicions {},
+}
 
 data BandTooHigh { rate: Rate }
 
 fn read_timed_table(options: Options, choice: Choice) -> Input {
   // The record has the dropouts that its own times show, at the rate that's in use.
-  claim before timing.with_dropouts(samples, steps, pace) {
+  claim if succeeds {
     any read_table returned table_contents {
-      identical(samples, table_contents.samples)
-        and identical(steps, table_contents.timeline.steps)
+      any timing.with_dropouts(samples, _, _) returned record_made {
+        identical(samples, table_contents.samples) and identical(result.recording, record_made)
+      }
+    }
+  }
+
+  claim before timing.with_dropouts(_, row_steps, pace) {
+    any read_table returned table_contents {
+      identical(row_steps, table_contents.timeline.steps)
         and identical(
           pace,
           table_contents.timeline.find_pace(options.time_unit else :s, options.rate),
@@ -123,8 +135,17 @@ fn read_timed_table(options: Options, choice: Choice) -> Input {
   contents = read_table(options, choice)
   pace = contents.timeline.find_pace(options.time_unit else :s, options.rate)
   if not bands_fit(options.bands, pace.rate) { fail BandTooHigh { rate: pace.rate } }
-  recording = timing.with_dropouts(contents.samples, contents.timeline.steps, pace)
-  Input { recording, rate: pace.rate, rails: contents.rails }
+  steps = contents.timeline.steps
+  var in_probes = ProbeSuspicions {}
+  if choice.minus is not none {
+    in_probes.plus =
+      suspect_probe(timing.with_dropouts(contents.probes.plus, steps, pace), options.clip)
+    in_probes.minus =
+      suspect_probe(timing.with_dropouts(contents.probes.minus, steps, pace), options.clip)
+  }
+
+  recording = timing.with_dropouts(contents.samples, steps, pace)
+  Input { recording, rate: pace.rate, rails: contents.rails, in_probes }
 }
 
 fn read_record(options: Options) -> Input {
@@ -147,7 +168,12 @@ fn read_record(options: Options) -> Input {
   rate = options.rate else panic("the options have a rate unless they have times")
   untimed = choice else return Input { recording: read_bare_column(options), rate }
   contents = read_table(options, untimed)
-  Input { recording: Record { samples: contents.samples }, rate, rails: contents.rails }
+  in_probes = ProbeSuspicions {
+    plus: suspect_probe(Record { samples: contents.probes.plus }, options.clip),
+    minus: suspect_probe(Record { samples: contents.probes.minus }, options.clip),
+  }
+
+  Input { recording: Record { samples: contents.samples }, rate, rails: contents.rails, in_probes }
 }
 
 // A spectrum is only ever taken of the record that was read, by the method and limits that were
@@ -173,7 +199,7 @@ claim before welch.estimate(samples, _, _, omitted) {
 claim before welch.estimate(samples, _, _, _) {
   any cli.read<Options>(_, _, _, _, _) returned options {
     options.time is none
-      or any timing.with_dropouts returned recording { identical(samples, recording.samples) }
+      or any read_timed_table returned input { identical(samples, input.recording.samples) }
   }
 }
 
@@ -196,7 +222,8 @@ claim before report.render(_, found, settings) {
 // A report is told of a run of zeros exactly when the record has one, and 0 isn't clipped.
 claim before report.render(survey, _, _) {
   any welch.estimate(samples, limits, _, _) returned _ {
-    (survey.zero_runs is not none) == (record.has_zero_run(samples) and not limits.clips(0.0))
+    (survey.suspicions.zero_runs is not none)
+      == (record.has_zero_run(samples) and not limits.clips(0.0))
   }
 }
 
@@ -215,7 +242,7 @@ fn main() -> u8 {
   claim (result == 0) == (io.write_stdout returned _)
 
   options = cli.read<Options>("psa") catch e { return cli.report(e) }
-  Input { recording, rate, rails } = read_record(options) catch e {
+  Input { recording, rate, rails, in_probes } = read_record(options) catch e {
     return match e {
       record.BadLine(line) => io.report(refused, "psa: {line}")
       columns.BadTable(fault) => io.report(refused, "psa: {fault}")
@@ -228,7 +255,7 @@ fn main() -> u8 {
   }
 
   settings = options.settings(rate)
-  survey = analysis.survey(recording, options.record_clip(), rails)
+  survey = analysis.survey(recording, options.record_clip(), rails, in_probes)
   found = analysis.analyze(recording, survey.limits, settings) catch e {
     // The user needs to know whether gaps or clipping were to blame, and which limits were used.
     if e is segments.Refusal(:no_clean_stretch(_)) {

@@ -876,6 +876,11 @@ fn model_differences(rows: [ProbeRow], is_timed: Bool) -> Text {
 
 fn thousandths(field: Int?) -> Text { field.map(count => "{count}e-3") else "" }
 
+fn without_probe_warnings(report: Str) -> Text {
+  kept = report.lines().filter(line => not line.contains(" samples in --"))
+  (kept.join("\n") + "\n").replace("\n\n\n", "\n\n")
+}
+
 test "a table with --minus gets the report of its bare differences, whatever both probes pick up" (
   events: ProbeEvents,
   hum_level: u32,
@@ -888,7 +893,8 @@ test "a table with --minus gets the report of its bare differences, whatever bot
     outcome = run_command("{options} -c {rail}e-3 {pace} --column a --minus b", probe_table(rows))
     bare = run_command("{options} -c none -r 1", model_differences(rows, is_timed)).stdout
     limits = "at or below -{rail / 1000}, or at or above {rail / 1000}"
-    expect outcome == CommandResult { stdout: bare.replace("(no limits)", limits) }
+    expect CommandResult { ..outcome, stdout: without_probe_warnings(outcome.stdout) }
+      == CommandResult { stdout: bare.replace("(no limits)", limits) }
   })
 }
 
@@ -941,9 +947,8 @@ fn model_clipped(probe: [Int?], clip: Str) -> List<Int> {
 
 // A report's lines, without the probes' limits and warnings.
 fn apart_from_probes(outcome: CommandResult) -> List<Text> {
-  (outcome.stdout + outcome.stderr).lines().filter_map(line => {
-    if line.starts_with("Clipped") { return line.words().list()[..2].join(" ") }
-    if line.is_empty() or line.contains(" samples in --") { none } else { "{line}" }
+  without_probe_warnings(outcome.stdout + outcome.stderr).lines().map(line => {
+    if line.starts_with("Clipped") { line.words().list()[..2].join(" ") } else { "{line}" }
   })
 }
 

@@ -2,6 +2,7 @@
 import ./analysis { Analysis, Settings, Survey }
 import ./clipping { Limits }
 import ./plot
+import ./suspicions { Suspicions }
 import ./tables
 import ./units { format_decibels, significant }
 
@@ -105,20 +106,27 @@ fn figures_section(found: Analysis) -> Text {
     + labeled("SFDR", describe_ratio(ratios.sfdr))
 }
 
-fn warnings_section(survey: Survey, found: Analysis) -> Text {
+fn describe_suspicions(suspected: Suspicions, column: Str = "") -> Text {
   var text = ""
-  for pile in survey.suspicions {
+  for pile in suspected.pile_ups {
     count = sample_count(pile.count)
     advice = "If they're clipped, give --clip that limit."
-    text += labeled("Warning", "{count} are exactly {pile.level}. {advice}")
+    text += labeled("Warning", "{count}{column} are exactly {pile.level}. {advice}")
   }
 
-  if survey.zero_runs is some(runs) {
+  if suspected.zero_runs is some(runs) {
     place = "in runs of zeros, the first at sample {(runs.first + 1).with_commas()}"
     advice = "If they're dropouts, write nan there."
-    text += labeled("Warning", "{sample_count(runs.count)} are {place}. {advice}")
+    text += labeled("Warning", "{sample_count(runs.count)}{column} are {place}. {advice}")
   }
 
+  text
+}
+
+fn warnings_section(survey: Survey, found: Analysis) -> Text {
+  var text = describe_suspicions(survey.in_probes.plus, " in --column")
+    + describe_suspicions(survey.in_probes.minus, " in --minus")
+    + describe_suspicions(survey.suspicions)
   for caveat in found.warnings { text += labeled("Warning", caveat.message) }
   text
 }
