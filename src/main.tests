@@ -343,6 +343,15 @@ test "hum in the offset's bins gets a warning, beside a stronger tone or a large
   })
 }
 
+test "a clear tone on a large offset is found" with scenarios {
+  offset = each(1e6, 1e7)
+  lines = List.filled_by(20_000, n => (offset + 2e-5 * (0.7 * F64(n)).sin()).to_fixed(8))
+  with_tool(() => {
+    output = run_command("-r 1000", lines.join("\n")).stdout
+    expect output.contains("Main tone    111.408 Hz, -96.99 dB, ")
+  })
+}
+
 test "a harmonic that lies on its mirror image, or under a higher one, has a remark"
     with scenarios {
   // The first is 40 dB down, and its phase makes it read 37. In the second, there's no third.
