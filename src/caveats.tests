@@ -1,3 +1,4 @@
+import math { tau }
 import random
 import ./signals { Sine, flat_except, is_within, signal, spectrum_of }
 import ./window { Window }
@@ -166,4 +167,78 @@ test "a high sine is never misread in silence, whether or not it's the main tone
   high = Sine { ..at_bin(position, 10.0.pow(F64(level) / 20.0)), phase: F64(phase) + 0.5 }
   samples = signal(2048, [high, at_bin(128.0)], noise: 1e-8)
   expect is_listed_or_warned(high, spectrum_of(samples, 512, window))
+}
+
+type Length = Size where 256 <= it <= 700
+type Exponent = Int where -90 <= it <= 90
+
+// From 1e-90 to nearly 1e91 in size, with either sign.
+fn any_offset(digits: i16, exponent: Exponent) -> F64 {
+  size = (1.0 + F64(digits).abs() / 3641.0) * 10.0.powi(exponent)
+  if digits < 0 { -size } else { size }
+}
+
+test "a sine of 1e-13 of the offset is found, alone or beside a stronger one" (
+  digits: i16,
+  exponent: Exponent,
+  part: u8,
+  length: Length,
+  window: Window,
+) {
+  offset = any_offset(digits, exponent)
+  position = 15.0 + F64(part) / 4.0
+  weak = Sine { cycles: position / F64(length), amplitude: 1e-13 * offset }
+
+  // The stronger one is centered on a bin, or its leakage would bury the other.
+  strength = each(0.0, 1e-9, 1.0)
+  weak_samples = signal(2 * length, [weak])
+  samples = List.filled_by(2 * length, n => {
+    offset + weak_samples[n] + strength * offset * (tau * F64(100 * n % length) / F64(length)).sin()
+  })
+
+  found = tones.measure(spectrum_of(samples, length, window), 1)
+  expect found.others.size == if strength == 0.0 { 0 } else { 1 }
+  peak = found.others.first() else found.main
+  expect peak is some(tone)
+    and is_within(tone.position, position, 0.05)
+    and is_within(tone.level / (weak.amplitude * weak.amplitude / 2.0), 1.0, 0.02)
+}
+
+test "a low sine of 1e-13 of the offset is never lost in silence" (
+  digits: i16,
+  exponent: Exponent,
+  part: u8,
+  phase: u8,
+  window: Window,
+) {
+  offset = any_offset(digits, exponent)
+  position = 0.25 + F64(part) / 255.0 * F64(2 * window.reach())
+  low = Sine { ..at_bin(position, 1e-13 * offset), phase: F64(phase) }
+  expect is_listed_or_warned(low, spectrum_of(signal(2048, [low], offset), 512, window))
+}
+
+fn expect_nothing_in_constant(offset: F64, size: Size, length: Size, window: Window) {
+  spectrum = spectrum_of(List.filled(size, offset), length, window)
+  expect peaks.find(spectrum).is_empty() and not caveats_in(spectrum).has(:slow_signal)
+}
+
+test "a constant has no tone and no drift" (
+  digits: i16,
+  exponent: Exponent,
+  length: Length,
+  window: Window,
+) {
+  for size in [length / 16, length] {
+    expect_nothing_in_constant(any_offset(digits, exponent), 100 * size, size, window)
+  }
+}
+
+test "nor has one of very many segments, or a very long one" {
+  (size, length) = each((800_000, 16), (50_001, 50_001))
+  expect_nothing_in_constant(each(0.1, 10_000_000.3), size, length, :hann)
+}
+
+test "the rounding in a pure sine's samples isn't taken for other tones" {
+  samples = signal(48_000, [Sine { cycles: 1000.0 / 48000.0 }])
+  expect peaks.find(spectrum_of(samples, 4800, each(Window.all))).size == 1
 }
