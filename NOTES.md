@@ -15,12 +15,14 @@
 4. A record that is shorter than one segment, or has no clean stretch that long, is refused.
 5. A harmonic above half the sampling rate is looked for where it folds back to.
 6. The powers are true: a sine of amplitude A reads A²/2, whatever the window or segment length, and
-   the noise under a tone is left out of its level. There are three exceptions:
+   the noise under a tone is left out of its level. There are four exceptions:
    - The settings can't show the tone: it overlaps the offset's bins or its own mirror image at half
      the rate, or it fills the segment. That gets a warning, never a refusal.
    - Tones are so close that the window runs them together. That may get no warning, and README.md
      gives the limit.
    - The tone is so weak that the estimate of that noise matters. README.md says how far off it can be.
+   - The tone could be rounding. README.md gives the limit, which is under 1e-13 of a large offset. A
+     constant has no tone.
 7. A line that can't be read is never skipped or taken for a number.
 8. A warning never changes a figure, the segments averaged or the exit status.
 9. A run of 16 zeros that doesn't count as clipped is never in a reported record without a warning,

@@ -16,7 +16,7 @@ pub table Caveat | message: Str {
 // Even a weak low tone matters, since the SNR and the SFDR leave it out. The offset's bins hold
 // noise too, so they're weighed against all that's in the tone's bins, and not against its level.
 fn hides_slow_signal(spectrum: Spectrum, found: Tones, budget: Budget) -> Bool {
-  if spectrum.slow_power <= peaks.rounding_floor * spectrum.total_power() { return false }
+  if spectrum.slow_power <= peaks.rounding_floor(spectrum) { return false }
   rival = if budget.tone.bin_count > 0 { budget.tone.power } else { budget.noise.power }
   spectrum.slow_power > rival or peaks.has_peak_in_offset(spectrum, found.split.noise)
 }

@@ -11,8 +11,14 @@ type Summit { bin: Int, background: F64 }
 // How many bins on each side of a peak it's compared with. Another tone fills less than half.
 const neighborhood = 48
 
-// Below this part of the total power, a peak may be no more than rounding in the arithmetic.
-pub const rounding_floor = 1e-24
+// Below this power, a peak may be no more than rounding. A sine that was computed in floats has
+// spurs from the rounding of its phase. An offset leaves only the transform's rounding, which is
+// about 1e-31 of its power, while a sine of 1e-13 of it has over 1e-27 in its top bin.
+pub fn rounding_floor(spectrum: Spectrum) -> F64 {
+  total = spectrum.total_power()
+  is_mostly_offset = spectrum.mean * spectrum.mean >= total / 2.0
+  total * if is_mostly_offset { 1e-28 } else { 1e-24 }
+}
 
 pub fn median(values: [F64]) -> F64? {
   sorted = values.sorted_by(value => value)
@@ -59,7 +65,7 @@ fn find_summits(spectrum: Spectrum) -> List<Summit> {
   power = spectrum.power
   reach = spectrum.method.window.reach()
   prominence = needed_prominence(spectrum)
-  lowest = spectrum.total_power() * rounding_floor
+  lowest = rounding_floor(spectrum)
   var summits = List<Summit>()
   for bin in reach..power.size {
     if power[bin] <= lowest or not is_summit(power, bin, reach) { continue }

@@ -107,6 +107,9 @@ test "a level is what each bin has above the background, and no bin counts below
   expect peak.level == 400.0 and peak.power == 414.0
 }
 
-test "a peak that could be rounding beside a huge offset isn't a tone" {
-  expect tops(flat_except([(0, 1e27), (100, 900.0), (200, 1100.0)])) == [200]
+test "a peak that could be rounding isn't a tone, and a steady offset leaves less of that" {
+  (total, steady_part) = each((1e27, 0.0), (1e27, 0.49), (1e31, 0.51), (1e31, 1.0))
+  var spectrum = flat_except([(0, total), (100, 900.0), (200, 1100.0)])
+  spectrum.mean = (steady_part * total).sqrt()
+  expect tops(spectrum) == [200]
 }

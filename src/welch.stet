@@ -88,8 +88,13 @@ fn Totals.average_power(self, squares: [F64]) -> List<F64> {
 // Samples are weighted by the window's square, as they are in the power. That way, the power less
 // the square of this mean is exactly the part that varies.
 fn average_sample(samples: [F64], starts: [Int], weights: [F64]) -> F64 {
-  total = math.sum_of(starts, start => weighted_sum(samples[start..start + weights.size], weights))
-  total / (F64(starts.size) * math.dot(weights, weights))
+  // Over many segments a plain sum's rounding builds up, and would pass for drift.
+  var total = math.ExactSum()
+  for start in starts {
+    total.add(weighted_sum(samples[start..start + weights.size], weights))
+  }
+
+  total.value() / (F64(starts.size) * math.dot(weights, weights))
 }
 
 fn weighted_sum(segment: [F64], weights: [F64]) -> F64 {
