@@ -35,15 +35,36 @@ expect_line 'Record 10,080,000 samples'
 expect_line 'Segments 4,198 averaged'
 expect_tones
 
+# A spreadsheet's gaps are the same gaps.
+sed 's|^nan$|#N/A|' short | "$PROGRAM" --rate 48000 > out
+"$PROGRAM" --rate 48000 short | cmp - out
+
+# In noise that falls with frequency, the weaker tone's bins hold more power than the stronger one's.
+awk 'BEGIN {
+  seed = 1
+  for (n = 0; n < 480000; n++) {
+    seed = seed * 16807 % 2147483647
+    noise = 0.7 * noise + seed / 2147483647 - 0.5
+    print 0.06 * sin(n * 0.13) + 0.1 * sin(n * 2.2) + noise
+  }
+}' | "$PROGRAM" --rate 48000 > out
+expect_line 'Main tone 1680[67]\.[0-9] Hz, -23\.0[0-9] dB'
+
 sh "$(dirname "$0")/../examples/table.sh" 21 > table
 "$PROGRAM" --skip 1 --time 'Time (s)' --column Volts table > out
 "$PROGRAM" --rate 48000 long | cmp - out
 
 # What both probes pick up swamps either one, and leaves no trace in their difference.
 sh "$(dirname "$0")/../examples/probes.sh" 21 > probes
-"$PROGRAM" --time 'Time (s)' --column CH1 --minus CH2 probes | cmp - out
+sed 's/at or above 1 (/at or above 3 in --column (/' out > expected
+"$PROGRAM" --time 'Time (s)' --column CH1 --minus CH2 probes | cmp - expected
 "$PROGRAM" --time 'Time (s)' --column CH1 probes > out
 expect_line 'Main tone 1100.0* Hz'
+
+# Zeros in one probe are numbered as in the bare column, which counts the 2,000 rows lost before them.
+awk -F, -v OFS=, 'NR > 960001 && NR <= 961001 { $3 = 0 } 1' probes > faulty
+"$PROGRAM" --time 'Time (s)' --column CH1 --minus CH2 faulty > out
+expect_line 'Warning 1,000 samples in --minus are in runs of zeros, the first at sample 962,001\.'
 
 # A pause of six centuries makes it as long as a record can be.
 echo 20833333333.3333125,0 >> table
