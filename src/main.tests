@@ -707,6 +707,82 @@ test "a spreadsheet's error in place of a time is refused" with scenarios {
   )
 }
 
+test "a segment of odd length is averaged around a gap and a flat top" with scenarios {
+  with_tool(() => {
+    expect run_command("-r 8000 -n 375 --overlap 75 --harmonics 3", golden_table("odd_segment"))
+      == CommandResult { stdout: golden_text("odd_segment_report.txt") }
+  })
+}
+
+test "noise has a floor and bands, but no tone and no ratios" with scenarios {
+  with_tool(() => {
+    expect run_command("-r 8000 -n 128 -w hann --overlap 0", golden_table("noise_only"))
+      == CommandResult { stdout: golden_text("noise_only_report.txt") }
+  })
+}
+
+test "other tones that aren't listed are still marked under the plot" with scenarios {
+  options = "-r 8000 -n 1024 -w blackman-harris4 --harmonics 1 -c none"
+  with_tool(() => {
+    expect run_command(options, golden_table("twelve_other_tones"))
+      == CommandResult { stdout: golden_text("twelve_other_tones_report.txt") }
+  })
+}
+
+test "a probe's flat top goes on across a dropout, but its warnings don't" with scenarios {
+  options = "--time t --time-unit us --column a --minus b {table_options}"
+  with_tool(() => {
+    expect run_command(options, golden_table("railed_probe"))
+      == CommandResult { stdout: golden_text("railed_probe_report.txt") }
+  })
+}
+
+test "a note that begins with a spreadsheet's error is a comment among rows with commas"
+    with scenarios {
+  with_tool(() => {
+    expect run_command("{short_options} --column v --minus gnd", golden_table("note_among_rows"))
+      == CommandResult { stdout: golden_text("note_among_rows_report.txt") }
+  })
+}
+
+test "probes that clip throughout are refused, with the limit in each" with scenarios {
+  with_tool(() => {
+    expect run_command("{short_options} --column 1 --minus 2", golden_table("overdriven_probe"))
+      == CommandResult {
+        exit_code: 1,
+        stderr: "Record       300 samples at 8000 Hz, 0.0375 s\n"
+          + "Gaps         none\n"
+          + "Clipped      103 samples at or above 0.8 in --column, or at or below -0.6 in --minus "
+          + "(guessed from flat tops; --clip sets the limits)\n"
+          + "psa: no segment fits: every stretch of 256 samples has a gap or a clipped sample\n",
+      }
+  })
+}
+
+test "a table's length counts the samples that its dropouts lack" with scenarios {
+  with_tool(
+    () => expect_refusal(
+      "--time 1 --time-unit ms --column 2 {table_options}",
+      golden_table("short_table"),
+      1,
+      "the record is shorter than one segment: it has 255 of the 256 samples needed",
+    )
+  )
+}
+
+test "a band that's too high is refused, after one that fits and before a record that's too long"
+    with scenarios {
+  input = each(golden_table("band_too_high"), "0 1\n1 1\n2 1\n1e15 1")
+  with_tool(
+    () => expect_refusal(
+      "--time 1 --time-unit ms --column 2 -b 0:500 -b 400:501 {table_options}",
+      input,
+      2,
+      "--band can't go above half the rate of 1000 Hz",
+    )
+  )
+}
+
 test "the help lists --minus" with scenarios {
   with_tool(() => { expect run_command("--help").stdout.contains("--minus C") })
 }
