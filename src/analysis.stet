@@ -2,7 +2,8 @@
 import ./bands { Band }
 import ./caveats { Caveat }
 import ./clipping { Limits }
-import ./differences { ProbeSuspicions, Rails }
+import ./differences { Pair }
+import ./probes { Probe }
 import ./quality { Floor, Ratios }
 import ./record { Record }
 import ./suspicions { Suspicions }
@@ -10,43 +11,41 @@ import ./tones { Budget, Tones }
 import ./units { Axis, Rate }
 import ./welch { Method, Spectrum }
 
-pub data Settings {
-  rate: Rate,
-  method: Method,
-  clip: clipping.Rule,
-  highest_order: Int,
-  bands: List<Band>,
-}
+pub data Settings { rate: Rate, method: Method, highest_order: Int, bands: List<Band> }
 
-// What the record holds, which is known even if it's then refused.
+// What the record holds, which is known even if it's then refused. It has `probes` if it's the
+// difference of two columns, and then `clip` was applied to those.
 pub data Survey {
   samples: Size,
   gaps: Int,
   missing: Int,
+  clip: clipping.Rule,
   limits: Limits,
-  rails: Rails,
   clipped: Int,
   suspicions: Suspicions,
-  in_probes: ProbeSuspicions,
+  probes: Pair<Probe>?,
 }
 
-pub fn survey(
-  recording: Record,
-  clip: clipping.Rule,
-  rails: Rails = Rails {},
-  in_probes: ProbeSuspicions = ProbeSuspicions {},
-) -> Survey {
+pub fn survey(recording: Record, take probes: Pair<Probe>?, clip: clipping.Rule) -> Survey {
   samples = recording.samples
-  limits = clip.limits_for(samples)
+
+  // A difference was never recorded, so only its probes can clip.
+  (limits, suspected) = if probes is none {
+    own = clip.limits_for(samples)
+    (own, suspicions.find(recording, clip, own))
+  } else {
+    (Limits {}, Suspicions { zero_runs: suspicions.find_zeros(recording, Limits {}) })
+  }
+
   Survey {
     samples: samples.size + recording.omitted(),
     gaps: record.count_gaps(samples),
     missing: record.count_missing(samples) + recording.omitted(),
+    clip,
     limits,
-    rails,
     clipped: samples.count(sample => limits.clips(sample)),
-    suspicions: suspicions.find(recording, clip, limits),
-    in_probes,
+    suspicions: suspected,
+    probes,
   }
 }
 

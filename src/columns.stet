@@ -1,8 +1,7 @@
 // Reads a table a line at a time, and keeps the columns that were asked for.
 import system
-import ./clipping
 import ./decimals
-import ./differences { Probes, Rails, Reading }
+import ./differences { Pair, Reading }
 import ./fields { Field, Separator }
 import ./record
 import ./timing { Timeline }
@@ -115,18 +114,27 @@ fn Layout.new(choice: Choice, line_number: Size, line: [u8]) -> Layout {
   Layout { separator, field_count: row.size, samples_at, times_at, minus_at }
 }
 
-// If there's a column of times, each sample has its time in `timeline`. `probes` stays empty unless
-// a column is subtracted.
+// If there's a column of times, each sample has its time in `timeline`. If a column is subtracted,
+// `operands` has the two fields that each sample is the difference of.
 pub data Contents {
   samples: List<F64> = [],
   timeline: Timeline = Timeline(),
-  probes: Probes = Probes {},
-  rails: Rails = Rails {},
+  operands: Pair<List<F64>>?,
 }
 
-pub type Reader { choice: Choice, layout: Layout? = none, contents: Contents = Contents {} }
+fn Contents.add_operands(edit self, plus: F64, minus: F64) {
+  edit kept = @operands else panic("a table with --minus keeps its operands")
+  kept.plus.push(plus)
+  kept.minus.push(minus)
+}
 
-pub fn Reader.new(take choice: Choice) -> Reader { Reader { choice } }
+pub type Reader { pub readonly choice: Choice, layout: Layout? = none, contents: Contents }
+  claim (@contents.operands is none) == (@choice.minus is none)
+
+pub fn Reader.new(take choice: Choice) -> Reader {
+  operands = choice.minus.map(_ => Pair<List<F64>> { plus: [], minus: [] })
+  Reader { choice, contents: Contents { operands } }
+}
 
 // What a line has in one column, if it has as many fields as the first row.
 spec fn reading_at(at: Int, line: [u8], layout: Layout) -> Reading? {
@@ -202,8 +210,10 @@ pub fn Reader.add_line(edit self, line_number: Size, line: [u8]) {
       and layout.minus_at is some(at) {
     reading_at(layout.samples_at, line, layout) is some(plus)
       and reading_at(at, line, layout) is some(minus)
-      and identical(@contents.probes.plus, old @contents.probes.plus + [plus.value])
-      and identical(@contents.probes.minus, old @contents.probes.minus + [minus.value])
+      and (old @contents.operands) is some(earlier)
+      and @contents.operands is some(kept)
+      and identical(kept.plus, earlier.plus + [plus.value])
+      and identical(kept.minus, earlier.minus + [minus.value])
   }
 
   if @is_comment(line) { return }
@@ -219,7 +229,7 @@ pub fn Reader.add_line(edit self, line_number: Size, line: [u8]) {
 
 fn Reader.add_gap(edit self) {
   @contents.samples.push(F64.nan())
-  if @choice.minus is not none { @contents.probes.add(F64.nan(), F64.nan()) }
+  if @choice.minus is not none { @contents.add_operands(F64.nan(), F64.nan()) }
 }
 
 fn read_field(field: Field, line_number: Size) -> Reading {
@@ -245,26 +255,15 @@ fn Reader.add_row(edit self, line_number: Size, line: [u8]) {
   if layout.minus_at is some(at) {
     minus = read_field(row[at], line_number)
     @contents.samples.push(differences.subtract(plus, minus))
-    @contents.probes.add(plus.value, minus.value)
+    @contents.add_operands(plus.value, minus.value)
   } else {
     @contents.samples.push(plus.value)
   }
 }
 
-pub fn Reader.finish(take self, clip: clipping.Rule) -> Contents {
-  claim if succeeds and old @choice.minus is none { identical(result, old @contents) }
-  claim if succeeds and old @choice.minus is not none {
-    any differences.mark_clipped(_, probes, rule) returned rails {
-      identical(probes, old @contents.probes)
-        and identical(rule, clip)
-        and identical(result.rails, rails)
-    }
-  }
+pub fn Reader.finish(take self) -> Contents {
+  claim if succeeds { identical(result, old @contents) }
 
   if @layout is none { fail BadTable.no_rows }
-  if @choice.minus is not none {
-    @contents.rails = differences.mark_clipped(edit @contents.samples, @contents.probes, clip)
-  }
-
   @contents
 }

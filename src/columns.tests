@@ -3,7 +3,7 @@ import ./signals { spreadsheet_errors }
 fn contents_of(text: Str, choice: Choice) -> Contents {
   var reader = Reader(choice)
   for index, line in text.lines() { reader.add_line(index + 1, line) }
-  reader.finish(:guess)
+  reader.finish()
 }
 
 // The samples that a table has in this column, with spaces between them.

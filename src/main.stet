@@ -5,11 +5,12 @@ import ./analysis { Settings }
 import ./bands { Band }
 import ./clipping { Limits }
 import ./columns { Choice }
-import ./differences { ProbeSuspicions, Rails, suspect_probe }
+import ./differences { Pair }
+import ./probes { Probe }
 import ./record { Record }
 import ./report
 import ./segments { Percent, Shape }
-import ./timing
+import ./timing { Spacing }
 import ./units { Rate }
 import ./welch { Method }
 import ./window { Window }
@@ -67,12 +68,7 @@ Options is cli.Cli {
 
 fn Options.settings(self, rate: Rate) -> Settings {
   method = Method { shape: Shape.overlapping(@segment, @overlap), window: @window }
-  Settings { rate, method, clip: @clip, highest_order: @harmonics, bands: @bands }
-}
-
-// A difference was never recorded, so only its columns can clip.
-fn Options.record_clip(self) -> clipping.Rule {
-  if @minus is none { @clip } else { :given(Limits {}) }
+  Settings { rate, method, highest_order: @harmonics, bands: @bands }
 }
 
 const refused: u8 = 1
@@ -98,16 +94,35 @@ fn read_bare_column(options: Options) -> Record {
 fn read_table(options: Options, choice: Choice) -> columns.Contents {
   var reader = columns.Reader(choice)
   for_each_line(options, (line_number, line) => reader.add_line(line_number, line))
-  reader.finish(options.clip)
+  reader.finish()
 }
 
-// A record, the rate that's in use for it, and what was found in any columns that it's the
-// difference of.
-data Input {
-  recording: Record,
+// A record and the rate that's in use for it. It has `probes` if it's the difference of two
+// columns.
+data Input { recording: Record, rate: Rate, probes: Pair<Probe>? }
+
+fn assemble(
+  take samples: List<F64>,
+  take operands: Pair<List<F64>>?,
+  spacing: Spacing,
   rate: Rate,
-  rails: Rails = Rails {},
-  in_probes: ProbeSuspicions = ProbeSuspicions {},
+  clip: clipping.Rule,
+) -> Input {
+  claim if succeeds { result.rate == rate }
+  claim if succeeds {
+    if old operands is none {
+      result.probes is none
+    } else {
+      any probes.examine returned pair { identical(result.probes, some(pair)) }
+    }
+  }
+
+  examined = match take operands {
+    some(pair) => some(probes.examine(edit samples, pair, spacing, clip))
+    none => none
+  }
+
+  Input { recording: spacing.record_of(samples), rate, probes: examined }
 }
 
 data BandTooHigh { rate: Rate }
@@ -116,8 +131,13 @@ fn read_timed_table(options: Options, choice: Choice) -> Input {
   // The record has the dropouts that its own times show, at the rate that's in use.
   claim if succeeds {
     any read_table returned table_contents {
-      any timing.with_dropouts(samples, _, _) returned record_made {
-        identical(samples, table_contents.samples) and identical(result.recording, record_made)
+      any timing.with_dropouts(rows, _, _) returned record_made {
+        identical(result.recording, record_made)
+          and if table_contents.operands is none {
+            identical(rows, table_contents.samples)
+          } else {
+            any probes.examine(marked, _, _, _) returned _ { identical(rows, marked) }
+          }
       }
     }
   }
@@ -132,20 +152,10 @@ fn read_timed_table(options: Options, choice: Choice) -> Input {
     }
   }
 
-  contents = read_table(options, choice)
-  pace = contents.timeline.find_pace(options.time_unit else :s, options.rate)
+  columns.Contents { samples, timeline, operands } = read_table(options, choice)
+  pace = timeline.find_pace(options.time_unit else :s, options.rate)
   if not bands_fit(options.bands, pace.rate) { fail BandTooHigh { rate: pace.rate } }
-  steps = contents.timeline.steps
-  var in_probes = ProbeSuspicions {}
-  if choice.minus is not none {
-    in_probes.plus =
-      suspect_probe(timing.with_dropouts(contents.probes.plus, steps, pace), options.clip)
-    in_probes.minus =
-      suspect_probe(timing.with_dropouts(contents.probes.minus, steps, pace), options.clip)
-  }
-
-  recording = timing.with_dropouts(contents.samples, steps, pace)
-  Input { recording, rate: pace.rate, rails: contents.rails, in_probes }
+  assemble(samples, operands, :timed(timeline, pace), pace.rate, options.clip)
 }
 
 fn read_record(options: Options) -> Input {
@@ -153,27 +163,27 @@ fn read_record(options: Options) -> Input {
   claim if succeeds { Record.add_line never failed }
   claim if succeeds { columns.Reader.add_line never failed }
 
-  // The columns are those that were given, in their order, and so is the rule for their clipping.
+  // The columns are those that were given, in their order.
   claim before columns.Reader.new(chosen) {
     options.column == chosen.samples
       and options.minus == chosen.minus
       and options.time == chosen.times
   }
 
-  claim before columns.Reader.finish(_, clip) { identical(clip, options.clip) }
+  // The probes are examined in the very rows that were read, by the rule that was given.
+  claim before probes.examine(rows, pair, _, clip) {
+    identical(clip, options.clip) and any read_table returned table_contents {
+      identical(rows, table_contents.samples) and identical(some(pair), table_contents.operands)
+    }
+  }
 
   choice =
     options.column.map(samples => Choice { samples, times: options.time, minus: options.minus })
   if choice is some(timed) and timed.times is not none { return read_timed_table(options, timed) }
   rate = options.rate else panic("the options have a rate unless they have times")
-  untimed = choice else return Input { recording: read_bare_column(options), rate }
+  untimed = choice else return Input { recording: read_bare_column(options), rate, probes: none }
   contents = read_table(options, untimed)
-  in_probes = ProbeSuspicions {
-    plus: suspect_probe(Record { samples: contents.probes.plus }, options.clip),
-    minus: suspect_probe(Record { samples: contents.probes.minus }, options.clip),
-  }
-
-  Input { recording: Record { samples: contents.samples }, rate, rails: contents.rails, in_probes }
+  assemble(contents.samples, contents.operands, :untimed, rate, options.clip)
 }
 
 // A spectrum is only ever taken of the record that was read, by the method and limits that were
@@ -242,7 +252,7 @@ fn main() -> u8 {
   claim (result == 0) == (io.write_stdout returned _)
 
   options = cli.read<Options>("psa") catch e { return cli.report(e) }
-  Input { recording, rate, rails, in_probes } = read_record(options) catch e {
+  Input { recording, rate, probes: examined } = read_record(options) catch e {
     return match e {
       record.BadLine(line) => io.report(refused, "psa: {line}")
       columns.BadTable(fault) => io.report(refused, "psa: {fault}")
@@ -255,7 +265,7 @@ fn main() -> u8 {
   }
 
   settings = options.settings(rate)
-  survey = analysis.survey(recording, options.record_clip(), rails, in_probes)
+  survey = analysis.survey(recording, examined, options.clip)
   found = analysis.analyze(recording, survey.limits, settings) catch e {
     // The user needs to know whether gaps or clipping were to blame, and which limits were used.
     if e is segments.Refusal(:no_clean_stretch(_)) {

@@ -31,7 +31,7 @@ test "any range of levels fits the plot" {
 fn marks_of(cycles: F64, orders: [Int]) -> List<Text> {
   sines = orders.map(order => Sine { cycles: F64(order) * cycles, amplitude: 1.0 / F64(order) })
   method = Method { shape: Shape.overlapping(4096, 0), window: :hann }
-  settings = Settings { rate: 1.0, method, clip: :guess, highest_order: 10, bands: [] }
+  settings = Settings { rate: 1.0, method, highest_order: 10, bands: [] }
   found = analysis.analyze(
     record.Record { samples: signal(4096, sines, noise: 1e-3) },
     Limits {},

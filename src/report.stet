@@ -24,17 +24,21 @@ fn describe_limits(limits: Limits, place: Str = "") -> List<Text> {
   sides
 }
 
-fn describe_clipping(survey: Survey, rule: clipping.Rule) -> Text {
+// How a limit or a warning says which probe it's about.
+const in_plus = " in --column"
+const in_minus = " in --minus"
+
+fn describe_clipping(survey: Survey) -> Text {
   count = sample_count(survey.clipped)
-  sides = match rule {
-    :given(limits) => describe_limits(limits)
-    :guess => describe_limits(survey.limits)
-      + describe_limits(survey.rails.plus, " in --column")
-      + describe_limits(survey.rails.minus, " in --minus")
+  sides = match (survey.clip, survey.probes) {
+    (:given(limits), _) => describe_limits(limits)
+    (:guess, none) => describe_limits(survey.limits)
+    (:guess, some(pair)) =>
+      describe_limits(pair.plus.limits, in_plus) + describe_limits(pair.minus.limits, in_minus)
   }
 
   levels = sides.join(", or ")
-  match (rule, sides.is_empty()) {
+  match (survey.clip, sides.is_empty()) {
     (:guess, true) => "{count} (no flat tops were found; --clip sets the limits)"
     (:guess, false) => "{count} {levels} (guessed from flat tops; --clip sets the limits)"
     (:given(_), true) => "{count} (no limits)"
@@ -46,7 +50,7 @@ pub fn record_section(survey: Survey, settings: Settings) -> Text {
   seconds = significant(F64(survey.samples) / settings.rate)
   labeled("Record", "{sample_count(survey.samples)} at {settings.rate} Hz, {seconds} s")
     + labeled("Gaps", describe_gaps(survey))
-    + labeled("Clipped", describe_clipping(survey, settings.clip))
+    + labeled("Clipped", describe_clipping(survey))
 }
 
 fn method_section(found: Analysis) -> Text {
@@ -124,9 +128,13 @@ fn describe_suspicions(suspected: Suspicions, column: Str = "") -> Text {
 }
 
 fn warnings_section(survey: Survey, found: Analysis) -> Text {
-  var text = describe_suspicions(survey.in_probes.plus, " in --column")
-    + describe_suspicions(survey.in_probes.minus, " in --minus")
-    + describe_suspicions(survey.suspicions)
+  var text = ""
+  if survey.probes is some(pair) {
+    text += describe_suspicions(pair.plus.suspicions, in_plus)
+    text += describe_suspicions(pair.minus.suspicions, in_minus)
+  }
+
+  text += describe_suspicions(survey.suspicions)
   for caveat in found.warnings { text += labeled("Warning", caveat.message) }
   text
 }

@@ -15,8 +15,8 @@ type Order = Int where 1 <= it <= 16
 fn expect_sound_report(samples: [F64], length: Length, window: Window, highest_order: Order) {
   method = Method { shape: Shape.overlapping(length, 50), window }
   rate = each(1e-30, 44100.0, 1e30)
-  settings = Settings { rate, method, clip: :given(clipping.Limits {}), highest_order, bands: [] }
-  survey = analysis.survey(Record { samples }, settings.clip)
+  settings = Settings { rate, method, highest_order, bands: [] }
+  survey = analysis.survey(Record { samples }, none, :given(Limits {}))
   found = analysis.analyze(Record { samples }, survey.limits, settings) catch _ {
     expect samples.any(sample => sample != 0.0 and not (1e-100 <= sample.abs() <= 1e100))
     return
@@ -66,8 +66,8 @@ test "a record whose one large sample is tapered away is still reported" {
 // This is none if the record is refused.
 fn report_of(samples: [F64], clip: Rule, length: Size = 16, highest_order: Size = 1) -> Text? {
   method = Method { shape: Shape.overlapping(length, 50), window: :hann }
-  settings = Settings { rate: 1.0, method, clip, highest_order, bands: [] }
-  survey = analysis.survey(Record { samples }, clip)
+  settings = Settings { rate: 1.0, method, highest_order, bands: [] }
+  survey = analysis.survey(Record { samples }, none, clip)
   found = analysis.analyze(Record { samples }, survey.limits, settings) catch _ { return none }
   render(survey, found, settings)
 }
@@ -240,8 +240,8 @@ test "THD is true or warned of, and warned of exactly when a harmonic's row has 
 // The report, or else the refusal and what the record holds.
 fn outcome_of(recording: Record, clip: Rule) -> Text {
   method = Method { shape: Shape.overlapping(16, 50), window: :hann }
-  settings = Settings { rate: 1.0, method, clip, highest_order: 2, bands: [] }
-  survey = analysis.survey(recording, clip)
+  settings = Settings { rate: 1.0, method, highest_order: 2, bands: [] }
+  survey = analysis.survey(recording, none, clip)
   found = analysis.analyze(recording, survey.limits, settings) catch e {
     return "{record_section(survey, settings)}{e}"
   }
@@ -278,7 +278,7 @@ test "a dropout that's kept as one sample is reported as if all were there" (par
 // Segments of 512 samples that don't overlap, at a rate that makes a bin 1 Hz.
 fn analysis_of(samples: [F64], window: Window, highest_order: Size) -> Analysis {
   method = Method { shape: Shape.overlapping(512, 0), window }
-  settings = Settings { rate: 512.0, method, clip: :guess, highest_order, bands: [] }
+  settings = Settings { rate: 512.0, method, highest_order, bands: [] }
   analysis.analyze(Record { samples }, Limits {}, settings)
 }
 

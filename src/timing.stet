@@ -152,3 +152,14 @@ pub fn with_dropouts(samples: [F64], steps: [F64], pace: Pace) -> Record {
 
   recording
 }
+
+// Without times, a table's rows are taken to follow each other with no dropout.
+pub type Spacing = untimed | timed(timeline: Timeline, pace: Pace)
+
+// Makes a record of one of the table's columns.
+pub fn Spacing.record_of(self, take column: List<F64>) -> Record {
+  match self {
+    :untimed => Record { samples: column }
+    :timed(timeline, pace) => with_dropouts(column, timeline.steps, pace)
+  }
+}
