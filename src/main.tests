@@ -394,9 +394,13 @@ fn golden_text(file: Str) -> Text {
   bytes.utf8_lossy()
 }
 
-// The samples are kept several to a line, with commas between them.
+// An input's lines are kept several to a line of its file, with a bar after each.
+fn golden_input(name: Str) -> Text {
+  golden_text("{name}_input.txt").replace("\n", "").replace("|", "\n")
+}
+
 fn expect_golden_report(name: Str, options: Str) {
-  input = golden_text("{name}_samples.txt").replace(",", "\n")
+  input = golden_input(name)
   expect run_command(options, input) == CommandResult { stdout: golden_text("{name}_report.txt") }
 }
 
@@ -463,23 +467,18 @@ test "another tone near half the rate gets a warning, though it isn't the strong
   with_tool(() => expect_golden_report("second_tone_at_edge", short_options))
 }
 
-// The rows are kept several to a line, with a bar after each.
-fn golden_table(name: Str) -> Text {
-  golden_text("{name}_rows.txt").replace("\n", "").replace("|", "\n")
-}
-
 const table_options = "-n 256 -w blackman-harris4 --harmonics 3"
 
 test "a column is read from a table with a preamble and semicolons" with scenarios {
   with_tool(() => {
-    expect run_command("-r 8000 --skip 3 --column 2 {table_options}", golden_table("semicolons"))
+    expect run_command("-r 8000 --skip 3 --column 2 {table_options}", golden_input("semicolons"))
       == CommandResult { stdout: golden_text("semicolons_report.txt") }
   })
 }
 
 test "a table whose last row was cut short is refused" with scenarios {
   with_tool(() => {
-    expect run_command("-r 8000 --column v {table_options}", golden_table("cut_row"))
+    expect run_command("-r 8000 --column v {table_options}", golden_input("cut_row"))
       == CommandResult {
         exit_code: 1,
         stderr: "psa: line 302 should have as many fields as the first row, 3, but it has 1\n",
@@ -510,8 +509,8 @@ test "a table's times give its rate and its dropouts" with scenarios {
     ("long_pause", "-r 8000 --time t --time-unit us --column v table"),
   )
   with_tool(() => {
-    scenarios.write_file("table", golden_table(name))
-    input = if options.ends_with("table") { "" } else { golden_table(name) }
+    scenarios.write_file("table", golden_input(name))
+    input = if options.ends_with("table") { "" } else { golden_input(name) }
     expect run_command("{table_options} {options}", input)
       == CommandResult { stdout: golden_text("{name}_report.txt") }
   })
@@ -525,19 +524,19 @@ test "a short step, a rate that the times belie and an unknown column are refuse
   with_tool(() => {
     expect_refusal(
       "--time t --column v {table_options}",
-      golden_table("short_step"),
+      golden_input("short_step"),
       1,
       "line 283 comes after a step of 0.00005, which is under two-thirds of the usual 0.000125",
     )
     expect_refusal(
       "-r 8100 --time t --column v {table_options}",
-      golden_table("wrong_rate"),
+      golden_input("wrong_rate"),
       1,
       "--rate is 8100 Hz, which is over 1% away from the 8000 Hz that the times give",
     )
     expect_refusal(
       "--time t --column CH3 {table_options}",
-      golden_table("no_such_column"),
+      golden_input("no_such_column"),
       2,
       "the table has no column CH3",
     )
@@ -584,8 +583,8 @@ test "the report is of one column less another" with scenarios {
     ("named_reference", "-r 8000 --column 2 --minus ref -c 10"),
   )
   with_tool(() => {
-    scenarios.write_file("table", golden_table(name))
-    input = if options.ends_with("table") { "" } else { golden_table(name) }
+    scenarios.write_file("table", golden_input(name))
+    input = if options.ends_with("table") { "" } else { golden_input(name) }
     expect run_command("{table_options} {options}", input)
       == CommandResult { stdout: golden_text("{name}_report.txt") }
   })
@@ -595,7 +594,7 @@ test "a field to subtract that can't be read is refused, beside a missing one" w
   with_tool(
     () => expect_refusal(
       "--time t --column a --minus b {table_options}",
-      golden_table("overloaded_probe"),
+      golden_input("overloaded_probe"),
       1,
       "line 287 has neither a sample nor a gap in its column: OVER",
     )
@@ -609,7 +608,7 @@ test "a column that can't be subtracted exits with 2" with scenarios {
     ("two_probes", "--time 1 --column a --minus t", "--time and --minus can't be the same column"),
     ("one_probe", "-r 8000 --minus 2", "--minus needs --column (see --help)"),
   )
-  with_tool(() => expect_refusal("{options} {table_options}", golden_table(name), 2, message))
+  with_tool(() => expect_refusal("{options} {table_options}", golden_input(name), 2, message))
 }
 
 // Two clean stretches of 16 rows, with these between them. Each row has its time, a and b.
@@ -670,7 +669,7 @@ test "a difference that's too large to hold is clipped" with scenarios {
 test "the recorder's true limits leave out only the rows that it clipped" with scenarios {
   options = "{short_options} --column 1 --minus 2 -c 0:4095"
   with_tool(() => {
-    expect run_command(options, golden_table("twelve_bit_probes"))
+    expect run_command(options, golden_input("twelve_bit_probes"))
       == CommandResult { stdout: golden_text("twelve_bit_probes_report.txt") }
   })
 }
@@ -678,7 +677,7 @@ test "the recorder's true limits leave out only the rows that it clipped" with s
 test "zeros in one probe and missed clipping in the other each get a warning" with scenarios {
   options = "--time t --time-unit us --column a --minus b -c 1 {table_options}"
   with_tool(() => {
-    expect run_command(options, golden_table("faulty_probes"))
+    expect run_command(options, golden_input("faulty_probes"))
       == CommandResult { stdout: golden_text("faulty_probes_report.txt") }
   })
 }
@@ -691,7 +690,7 @@ test "a spreadsheet's error is a gap in a column that's read, and never hides it
     ("error_in_other_column", "--column v --minus ref"),
   )
   with_tool(() => {
-    expect run_command("{short_options} {options}", golden_table(name))
+    expect run_command("{short_options} {options}", golden_input(name))
       == CommandResult { stdout: golden_text("{name}_report.txt") }
   })
 }
@@ -700,7 +699,7 @@ test "a spreadsheet's error in place of a time is refused" with scenarios {
   with_tool(
     () => expect_refusal(
       "--time t --time-unit us --column v {table_options}",
-      golden_table("error_for_time"),
+      golden_input("error_for_time"),
       1,
       "line 347 has a time that isn't a finite number: #N/A",
     )
@@ -709,14 +708,14 @@ test "a spreadsheet's error in place of a time is refused" with scenarios {
 
 test "a segment of odd length is averaged around a gap and a flat top" with scenarios {
   with_tool(() => {
-    expect run_command("-r 8000 -n 375 --overlap 75 --harmonics 3", golden_table("odd_segment"))
+    expect run_command("-r 8000 -n 375 --overlap 75 --harmonics 3", golden_input("odd_segment"))
       == CommandResult { stdout: golden_text("odd_segment_report.txt") }
   })
 }
 
 test "noise has a floor and bands, but no tone and no ratios" with scenarios {
   with_tool(() => {
-    expect run_command("-r 8000 -n 128 -w hann --overlap 0", golden_table("noise_only"))
+    expect run_command("-r 8000 -n 128 -w hann --overlap 0", golden_input("noise_only"))
       == CommandResult { stdout: golden_text("noise_only_report.txt") }
   })
 }
@@ -724,7 +723,7 @@ test "noise has a floor and bands, but no tone and no ratios" with scenarios {
 test "other tones that aren't listed are still marked under the plot" with scenarios {
   options = "-r 8000 -n 1024 -w blackman-harris4 --harmonics 1 -c none"
   with_tool(() => {
-    expect run_command(options, golden_table("twelve_other_tones"))
+    expect run_command(options, golden_input("twelve_other_tones"))
       == CommandResult { stdout: golden_text("twelve_other_tones_report.txt") }
   })
 }
@@ -732,7 +731,7 @@ test "other tones that aren't listed are still marked under the plot" with scena
 test "a probe's flat top goes on across a dropout, but its warnings don't" with scenarios {
   options = "--time t --time-unit us --column a --minus b {table_options}"
   with_tool(() => {
-    expect run_command(options, golden_table("railed_probe"))
+    expect run_command(options, golden_input("railed_probe"))
       == CommandResult { stdout: golden_text("railed_probe_report.txt") }
   })
 }
@@ -740,14 +739,14 @@ test "a probe's flat top goes on across a dropout, but its warnings don't" with 
 test "a note that begins with a spreadsheet's error is a comment among rows with commas"
     with scenarios {
   with_tool(() => {
-    expect run_command("{short_options} --column v --minus gnd", golden_table("note_among_rows"))
+    expect run_command("{short_options} --column v --minus gnd", golden_input("note_among_rows"))
       == CommandResult { stdout: golden_text("note_among_rows_report.txt") }
   })
 }
 
 test "probes that clip throughout are refused, with the limit in each" with scenarios {
   with_tool(() => {
-    expect run_command("{short_options} --column 1 --minus 2", golden_table("overdriven_probe"))
+    expect run_command("{short_options} --column 1 --minus 2", golden_input("overdriven_probe"))
       == CommandResult {
         exit_code: 1,
         stderr: "Record       300 samples at 8000 Hz, 0.0375 s\n"
@@ -763,7 +762,7 @@ test "a table's length counts the samples that its dropouts lack" with scenarios
   with_tool(
     () => expect_refusal(
       "--time 1 --time-unit ms --column 2 {table_options}",
-      golden_table("short_table"),
+      golden_input("short_table"),
       1,
       "the record is shorter than one segment: it has 255 of the 256 samples needed",
     )
@@ -772,7 +771,7 @@ test "a table's length counts the samples that its dropouts lack" with scenarios
 
 test "a band that's too high is refused, after one that fits and before a record that's too long"
     with scenarios {
-  input = each(golden_table("band_too_high"), "0 1\n1 1\n2 1\n1e15 1")
+  input = each(golden_input("band_too_high"), "0 1\n1 1\n2 1\n1e15 1")
   with_tool(
     () => expect_refusal(
       "--time 1 --time-unit ms --column 2 -b 0:500 -b 400:501 {table_options}",
