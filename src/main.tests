@@ -2,19 +2,17 @@
 import math { tau }
 import random
 import server/scenarios { CommandResult, run_command, start_command }
+import ./command/helpers {
+  column, expect_golden_report, expect_refusal, golden_input, golden_report, has_row, noise_column,
+  short_options,
+}
 import ./signals { Sine, signal }
 
 fn with_tool(scene: fn()) { scenarios.run(main, autostart: false, scene) }
 
-fn column(samples: [F64]) -> Text { samples.map(sample => "{sample}\n").join("") }
-fn noise_column(size: Size) -> Text { column(signal(size, [], noise: 0.1)) }
-
 test "a line that isn't a sample is refused" with scenarios {
   with_tool(() => {
-    expect run_command("-r 1", input: "1\n2\n3,5\n") == CommandResult {
-      exit_code: 1,
-      stderr: "psa: line 3 isn't a sample, a gap or a # comment: 3,5\n",
-    }
+    expect_refusal("-r 1", "1\n2\n3,5\n", 1, "line 3 isn't a sample, a gap or a # comment: 3,5")
   })
 }
 
@@ -42,10 +40,7 @@ test "skipped lines may hold anything, and still count toward a line's number" w
 }
 
 test "a file that can't be read is reported" with scenarios {
-  with_tool(() => {
-    expect run_command("-r 1 x")
-      == CommandResult { exit_code: 2, stderr: "psa: \"x\": no such file or folder\n" }
-  })
+  with_tool(() => expect_refusal("-r 1 x", "", 2, `"x": no such file or folder`))
 }
 
 test "an option that is missing or out of range is refused" with scenarios {
@@ -87,11 +82,8 @@ test "an option at the end of its range is accepted" with scenarios {
 
 test "a record shorter than one segment is refused" with scenarios {
   with_tool(() => {
-    expect run_command("-r 1 -n 16", noise_column(15)) == CommandResult {
-      exit_code: 1,
-      stderr: "psa: the record is shorter than one segment: it has 15 of the 16 samples needed\n",
-    }
-
+    message = "the record is shorter than one segment: it has 15 of the 16 samples needed"
+    expect_refusal("-r 1 -n 16", noise_column(15), 1, message)
     expect run_command("-r 1 -n 16", noise_column(16)).stdout.contains("Segments     1 averaged")
     expect run_command("-r 1").exit_code == 1
     expect run_command("-r 1 -n 9223372036854775807", noise_column(16)).exit_code == 1
@@ -130,11 +122,6 @@ test "clipped samples are counted, by the limits that were given or guessed" wit
     expect run_command("-r 1 -n 16 -c -1:3", input).stdout.contains("1 sample at or below -1")
     expect run_command("-r 1 -n 16 -c none", input).stdout.contains("0 samples (no limits)")
   })
-}
-
-// Whether some line has just these words, however they're spaced.
-fn has_row(output: Str, words: Str) -> Bool {
-  output.lines().any(line => line.words().list().join(" ") == words)
 }
 
 test "the report has the tones that were put in" with scenarios {
@@ -267,19 +254,14 @@ test "a report that can't be written exits with 3" with scenarios {
 }
 
 test "a record that can't be squared is refused" with scenarios {
-  with_tool(() => {
-    expect run_command("-r 1 -n 16", noise_column(15) + "1e101\n") == CommandResult {
-      exit_code: 1,
-      stderr: "psa: the largest sample has to be between 1e-100 and 1e100 in size\n",
-    }
-  })
+  message = "the largest sample has to be between 1e-100 and 1e100 in size"
+  with_tool(() => expect_refusal("-r 1 -n 16", noise_column(15) + "1e101\n", 1, message))
 }
 
 // One segment whose figures can be worked out by hand. Its sines are centered on bins, so through a
 // Hann window they leak nothing. The noise is one click, which gives every bin the same power. It's
 // in the middle, where the window is 1 and the sines are 0, so its power just adds to theirs.
 const worked_options = "-r 1024 -n 256 -w hann --harmonics 3"
-const worked_report: Str = embed "golden/worked_report.txt"
 
 fn worked_column() -> Text {
   sines = [(50, 2.0), (100, 0.02), (150, 0.06), (20, 0.04)]
@@ -327,7 +309,8 @@ test "each figure is the one that's worked out by hand" with scenarios {
 // The test above says why the figures are right. This one also holds the wording and the plot.
 test "the whole report is as it was" with scenarios {
   with_tool(() => {
-    expect run_command(worked_options, worked_column()) == CommandResult { stdout: worked_report }
+    expect run_command(worked_options, worked_column())
+      == CommandResult { stdout: golden_report("worked") }
   })
 }
 
@@ -386,34 +369,16 @@ test "a bin on a band's edge is in the upper band, at a rate that isn't whole" w
   })
 }
 
-const golden = embed "golden/"
-const short_options = "-r 8000 -n 256 -w blackman-harris4 --harmonics 3"
-
-fn golden_text(file: Str) -> Text {
-  (_, bytes) = golden.first_where(((name, _)) => name == file) else panic("no such golden file")
-  bytes.utf8_lossy()
-}
-
-// An input's lines are kept several to a line of its file, with a bar after each.
-fn golden_input(name: Str) -> Text {
-  golden_text("{name}_input.txt").replace("\n", "").replace("|", "\n")
-}
-
-fn expect_golden_report(name: Str, options: Str) {
-  input = golden_input(name)
-  expect run_command(options, input) == CommandResult { stdout: golden_text("{name}_report.txt") }
-}
-
 test "a rail gets a warning, though it's inside the limits or a glitch is beyond it"
     with scenarios {
   (name, clip) =
     each(("rail_inside_limit", "-c 1"), ("rail_under_glitch", ""), ("low_rail", "-c 32767"))
-  with_tool(() => expect_golden_report(name, "{short_options} {clip}"))
+  with_tool(() => expect_golden_report(name, "-r 8000 {short_options} {clip}"))
 }
 
 test "runs of zeros get a warning, unless 0 is clipped" with scenarios {
   (name, clip) = each(("zeros", ""), ("clipped_zeros", "-c 0:4095"))
-  with_tool(() => expect_golden_report(name, "{short_options} {clip}"))
+  with_tool(() => expect_golden_report(name, "-r 8000 {short_options} {clip}"))
 }
 
 test "samples are numbered with the missing ones, and a comment doesn't end a run of zeros"
@@ -428,7 +393,7 @@ test "samples are numbered with the missing ones, and a comment doesn't end a ru
 }
 
 test "a harmonic that folds onto the tone gets a warning about THD" with scenarios {
-  with_tool(() => expect_golden_report("hidden_harmonic", short_options))
+  with_tool(() => expect_golden_report("hidden_harmonic", "-r 8000 {short_options}"))
 }
 
 test "a twelfth harmonic is measured, and a third band gets a row" with scenarios {
@@ -442,7 +407,7 @@ test "a tone in stronger noise doesn't displace the main tone" with scenarios {
 }
 
 test "a weak spur is listed without the noise under it" with scenarios {
-  with_tool(() => expect_golden_report("weak_spur", short_options))
+  with_tool(() => expect_golden_report("weak_spur", "-r 8000 {short_options}"))
 }
 
 // The first word of each row of the table that has this heading.
@@ -464,31 +429,22 @@ test "every harmonic and every band that's asked for has a row, in order" with s
 
 test "another tone near half the rate gets a warning, though it isn't the strongest"
     with scenarios {
-  with_tool(() => expect_golden_report("second_tone_at_edge", short_options))
+  with_tool(() => expect_golden_report("second_tone_at_edge", "-r 8000 {short_options}"))
 }
 
-const table_options = "-n 256 -w blackman-harris4 --harmonics 3"
-
 test "a column is read from a table with a preamble and semicolons" with scenarios {
-  with_tool(() => {
-    expect run_command("-r 8000 --skip 3 --column 2 {table_options}", golden_input("semicolons"))
-      == CommandResult { stdout: golden_text("semicolons_report.txt") }
-  })
+  with_tool(() => expect_golden_report("semicolons", "-r 8000 --skip 3 --column 2 {short_options}"))
 }
 
 test "a table whose last row was cut short is refused" with scenarios {
-  with_tool(() => {
-    expect run_command("-r 8000 --column v {table_options}", golden_input("cut_row"))
-      == CommandResult {
-        exit_code: 1,
-        stderr: "psa: line 302 should have as many fields as the first row, 3, but it has 1\n",
-      }
-  })
+  options = "-r 8000 --column v {short_options}"
+  message = "line 302 should have as many fields as the first row, 3, but it has 1"
+  with_tool(() => expect_refusal(options, golden_input("cut_row"), 1, message))
 }
 
 test "a table that can't be read exits with 1, and a column that can't be chosen with 2"
     with scenarios {
-  (column, input, exit_code, message) = each(
+  (chosen, input, exit_code, message) = each(
     ("v", "# top\n", u8(1), "the table has no rows"),
     ("v", "t,v\n\"0,1", u8(1), "line 2 has a quote that isn't closed"),
     ("v", "t,v\n0,1V", u8(1), "line 2 has neither a sample nor a gap in its column: 1V"),
@@ -496,46 +452,34 @@ test "a table that can't be read exits with 1, and a column that can't be chosen
     ("'CH 3'", "t,v", u8(2), `the table has no column "CH 3"`),
     ("v", "v,v", u8(2), "the table has more than one column named v"),
   )
-  with_tool(() => {
-    expect run_command("-r 1 --column {column}", input)
-      == CommandResult { exit_code, stderr: "psa: {message}\n" }
-  })
+  with_tool(() => expect_refusal("-r 1 --column {chosen}", input, exit_code, message))
 }
 
 test "a table's times give its rate and its dropouts" with scenarios {
-  (name, options) = each(
-    ("scope", "--time 'Time (s)' --column 'CH2, mV' table"),
-    ("milliseconds", "--column 1 --time 2 --time-unit ms -b 0:1500"),
-    ("long_pause", "-r 8000 --time t --time-unit us --column v table"),
+  (name, options, in_file) = each(
+    ("scope", "--time 'Time (s)' --column 'CH2, mV'", true),
+    ("milliseconds", "--column 1 --time 2 --time-unit ms -b 0:1500", false),
+    ("long_pause", "-r 8000 --time t --time-unit us --column v", true),
   )
-  with_tool(() => {
-    scenarios.write_file("table", golden_input(name))
-    input = if options.ends_with("table") { "" } else { golden_input(name) }
-    expect run_command("{table_options} {options}", input)
-      == CommandResult { stdout: golden_text("{name}_report.txt") }
-  })
-}
-
-fn expect_refusal(options: Str, input: Str, exit_code: u8, message: Str) {
-  expect run_command(options, input) == CommandResult { exit_code, stderr: "psa: {message}\n" }
+  with_tool(() => expect_golden_report(name, "{short_options} {options}", in_file))
 }
 
 test "a short step, a rate that the times belie and an unknown column are refused" with scenarios {
   with_tool(() => {
     expect_refusal(
-      "--time t --column v {table_options}",
+      "--time t --column v {short_options}",
       golden_input("short_step"),
       1,
       "line 283 comes after a step of 0.00005, which is under two-thirds of the usual 0.000125",
     )
     expect_refusal(
-      "-r 8100 --time t --column v {table_options}",
+      "-r 8100 --time t --column v {short_options}",
       golden_input("wrong_rate"),
       1,
       "--rate is 8100 Hz, which is over 1% away from the 8000 Hz that the times give",
     )
     expect_refusal(
-      "--time t --column CH3 {table_options}",
+      "--time t --column CH3 {short_options}",
       golden_input("no_such_column"),
       2,
       "the table has no column CH3",
@@ -577,23 +521,18 @@ test "without times, a missing rate is reported as such" with scenarios {
 }
 
 test "the report is of one column less another" with scenarios {
-  (name, options) = each(
-    ("probes", "--time 'Time (s)' --column CH1 --minus CH2 table"),
-    ("probes_with_gaps", "-r 8000 --column 3 --minus 1"),
-    ("named_reference", "-r 8000 --column 2 --minus ref -c 10"),
+  (name, options, in_file) = each(
+    ("probes", "--time 'Time (s)' --column CH1 --minus CH2", true),
+    ("probes_with_gaps", "-r 8000 --column 3 --minus 1", false),
+    ("named_reference", "-r 8000 --column 2 --minus ref -c 10", false),
   )
-  with_tool(() => {
-    scenarios.write_file("table", golden_input(name))
-    input = if options.ends_with("table") { "" } else { golden_input(name) }
-    expect run_command("{table_options} {options}", input)
-      == CommandResult { stdout: golden_text("{name}_report.txt") }
-  })
+  with_tool(() => expect_golden_report(name, "{short_options} {options}", in_file))
 }
 
 test "a field to subtract that can't be read is refused, beside a missing one" with scenarios {
   with_tool(
     () => expect_refusal(
-      "--time t --column a --minus b {table_options}",
+      "--time t --column a --minus b {short_options}",
       golden_input("overloaded_probe"),
       1,
       "line 287 has neither a sample nor a gap in its column: OVER",
@@ -608,7 +547,7 @@ test "a column that can't be subtracted exits with 2" with scenarios {
     ("two_probes", "--time 1 --column a --minus t", "--time and --minus can't be the same column"),
     ("one_probe", "-r 8000 --minus 2", "--minus needs --column (see --help)"),
   )
-  with_tool(() => expect_refusal("{options} {table_options}", golden_input(name), 2, message))
+  with_tool(() => expect_refusal("{options} {short_options}", golden_input(name), 2, message))
 }
 
 // Two clean stretches of 16 rows, with these between them. Each row has its time, a and b.
@@ -667,19 +606,13 @@ test "a difference that's too large to hold is clipped" with scenarios {
 }
 
 test "the recorder's true limits leave out only the rows that it clipped" with scenarios {
-  options = "{short_options} --column 1 --minus 2 -c 0:4095"
-  with_tool(() => {
-    expect run_command(options, golden_input("twelve_bit_probes"))
-      == CommandResult { stdout: golden_text("twelve_bit_probes_report.txt") }
-  })
+  options = "-r 8000 {short_options} --column 1 --minus 2 -c 0:4095"
+  with_tool(() => expect_golden_report("twelve_bit_probes", options))
 }
 
 test "zeros in one probe and missed clipping in the other each get a warning" with scenarios {
-  options = "--time t --time-unit us --column a --minus b -c 1 {table_options}"
-  with_tool(() => {
-    expect run_command(options, golden_input("faulty_probes"))
-      == CommandResult { stdout: golden_text("faulty_probes_report.txt") }
-  })
+  options = "--time t --time-unit us --column a --minus b -c 1 {short_options}"
+  with_tool(() => expect_golden_report("faulty_probes", options))
 }
 
 test "a spreadsheet's error is a gap in a column that's read, and never hides its row"
@@ -689,16 +622,13 @@ test "a spreadsheet's error is a gap in a column that's read, and never hides it
     ("error_fields", "--column a --minus b"),
     ("error_in_other_column", "--column v --minus ref"),
   )
-  with_tool(() => {
-    expect run_command("{short_options} {options}", golden_input(name))
-      == CommandResult { stdout: golden_text("{name}_report.txt") }
-  })
+  with_tool(() => expect_golden_report(name, "-r 8000 {short_options} {options}"))
 }
 
 test "a spreadsheet's error in place of a time is refused" with scenarios {
   with_tool(
     () => expect_refusal(
-      "--time t --time-unit us --column v {table_options}",
+      "--time t --time-unit us --column v {short_options}",
       golden_input("error_for_time"),
       1,
       "line 347 has a time that isn't a finite number: #N/A",
@@ -707,46 +637,36 @@ test "a spreadsheet's error in place of a time is refused" with scenarios {
 }
 
 test "a segment of odd length is averaged around a gap and a flat top" with scenarios {
-  with_tool(() => {
-    expect run_command("-r 8000 -n 375 --overlap 75 --harmonics 3", golden_input("odd_segment"))
-      == CommandResult { stdout: golden_text("odd_segment_report.txt") }
-  })
+  with_tool(() => expect_golden_report("odd_segment", "-r 8000 -n 375 --overlap 75 --harmonics 3"))
 }
 
 test "noise has a floor and bands, but no tone and no ratios" with scenarios {
-  with_tool(() => {
-    expect run_command("-r 8000 -n 128 -w hann --overlap 0", golden_input("noise_only"))
-      == CommandResult { stdout: golden_text("noise_only_report.txt") }
-  })
+  with_tool(() => expect_golden_report("noise_only", "-r 8000 -n 128 -w hann --overlap 0"))
 }
 
 test "other tones that aren't listed are still marked under the plot" with scenarios {
   options = "-r 8000 -n 1024 -w blackman-harris4 --harmonics 1 -c none"
-  with_tool(() => {
-    expect run_command(options, golden_input("twelve_other_tones"))
-      == CommandResult { stdout: golden_text("twelve_other_tones_report.txt") }
-  })
+  with_tool(() => expect_golden_report("twelve_other_tones", options))
 }
 
 test "a probe's flat top goes on across a dropout, but its warnings don't" with scenarios {
-  options = "--time t --time-unit us --column a --minus b {table_options}"
-  with_tool(() => {
-    expect run_command(options, golden_input("railed_probe"))
-      == CommandResult { stdout: golden_text("railed_probe_report.txt") }
-  })
+  options = "--time t --time-unit us --column a --minus b {short_options}"
+  with_tool(() => expect_golden_report("railed_probe", options))
 }
 
 test "a note that begins with a spreadsheet's error is a comment among rows with commas"
     with scenarios {
-  with_tool(() => {
-    expect run_command("{short_options} --column v --minus gnd", golden_input("note_among_rows"))
-      == CommandResult { stdout: golden_text("note_among_rows_report.txt") }
-  })
+  with_tool(
+    () => expect_golden_report("note_among_rows", "-r 8000 {short_options} --column v --minus gnd")
+  )
 }
 
 test "probes that clip throughout are refused, with the limit in each" with scenarios {
   with_tool(() => {
-    expect run_command("{short_options} --column 1 --minus 2", golden_input("overdriven_probe"))
+    expect run_command(
+      "-r 8000 {short_options} --column 1 --minus 2",
+      golden_input("overdriven_probe"),
+    )
       == CommandResult {
         exit_code: 1,
         stderr: "Record       300 samples at 8000 Hz, 0.0375 s\n"
@@ -761,7 +681,7 @@ test "probes that clip throughout are refused, with the limit in each" with scen
 test "a table's length counts the samples that its dropouts lack" with scenarios {
   with_tool(
     () => expect_refusal(
-      "--time 1 --time-unit ms --column 2 {table_options}",
+      "--time 1 --time-unit ms --column 2 {short_options}",
       golden_input("short_table"),
       1,
       "the record is shorter than one segment: it has 255 of the 256 samples needed",
@@ -774,7 +694,7 @@ test "a band that's too high is refused, after one that fits and before a record
   input = each(golden_input("band_too_high"), "0 1\n1 1\n2 1\n1e15 1")
   with_tool(
     () => expect_refusal(
-      "--time 1 --time-unit ms --column 2 -b 0:500 -b 400:501 {table_options}",
+      "--time 1 --time-unit ms --column 2 -b 0:500 -b 400:501 {short_options}",
       input,
       2,
       "--band can't go above half the rate of 1000 Hz",
