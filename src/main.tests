@@ -1,6 +1,5 @@
 // These tests run the real main on a simulated machine.
 import math { tau }
-import random
 import server/scenarios { CommandResult, run_command, start_command }
 import ./command/helpers {
   column, expect_golden_report, expect_refusal, golden_input, golden_report, has_row, noise_column,
@@ -8,7 +7,7 @@ import ./command/helpers {
 }
 import ./signals { Sine, signal }
 
-fn with_tool(scene: fn()) { scenarios.run(main, autostart: false, scene) }
+pub fn with_tool(scene: fn()) { scenarios.run(main, autostart: false, scene) }
 
 test "a line that isn't a sample is refused" with scenarios {
   with_tool(() => {
@@ -704,316 +703,4 @@ test "a band that's too high is refused, after one that fits and before a record
 
 test "the help lists --minus" with scenarios {
   with_tool(() => { expect run_command("--help").stdout.contains("--minus C") })
-}
-
-// A table is drawn as a list of these. Its times are whole microseconds, and `step` leads to a row.
-type Step = Int where 9 <= it <= 400
-type RowCount = Size where 1 <= it <= 20
-
-type Event =
-  | tone(RowCount)
-  | zeros(RowCount)
-  | flat_top
-  | empty_sample
-  | odd_step(Step)
-  | blank
-  | comment
-
-type Events = List<Event> where it.size <= 12
-type Line = row(step: Int, sample: Text) | blank | comment
-
-const steady_step = 18
-
-fn lines_of(events: [Event]) -> List<Line> {
-  var lines: List<Line> = [:row(steady_step, "0.25"), :row(steady_step, "-0.25")]
-  for event in events {
-    lines.append(match event {
-      :tone(count) => signal(count, [Sine { cycles: 0.23 }]).map(x => Line.row(steady_step, "{x}"))
-      :zeros(count) => List.filled(count, Line.row(steady_step, "0"))
-      :flat_top => List.filled(3, Line.row(steady_step, "2"))
-      :empty_sample => [Line.row(steady_step, "")]
-      :odd_step(step) => [Line.row(step, "2")]
-      :blank => [Line.blank]
-      :comment => [Line.comment]
-    })
-  }
-
-  lines
-}
-
-// The times are seconds since 1970, which a float couldn't hold to the microsecond.
-fn table_text(lines: [Line], separator: Str) -> Text {
-  var text = `"a, ""note"""` + "{separator}t{separator}v\n", micros = 99_799_244_920_000_000
-  for line in lines {
-    match line {
-      :row(step, sample) => {
-        micros += step
-        time = "{micros / 1_000_000}.{(micros % 1_000_000).zero_pad(6)}"
-        text += "\"#1;\t2, 3\"{separator}{time}{separator}\"{sample}\"\n"
-      }
-      :blank => text += "\n"
-      :comment => text += "# 1,2\n"
-    }
-  }
-
-  text
-}
-
-// A slow model of the rules for times, in integers. It gives the rate and the bare column, or else
-// the line of the step that's refused.
-type Modeled = bare(rate: Text, column: Text) | refused(line: Int)
-
-fn model_times(lines: [Line]) -> Modeled {
-  var rows = List<(Int, Int, Text)>()
-  for index, line in lines {
-    if line is :row(step, sample) { rows.push((index + 2, step, sample)) }
-  }
-
-  steps = rows[1..].map(row => row.1).sorted()
-  usual = steps[(steps.size - 1) / 2]
-  if rows[1..].first_where(row => 3 * row.1 < 2 * usual) is some(row) { return :refused(row.0) }
-
-  // The rate has five digits before its point, so the sixth counts tenths.
-  ordinary = steps.filter(step => 2 * step <= 3 * usual)
-  tenths = ordinary.size.mul_div(10_000_000, ordinary.sum(), :half_even) else panic("overflow")
-  var bare = "{rows[0].2}\n"
-  for (_, step, sample) in rows[1..] {
-    missing = max((step * tenths + 5_000_000) / 10_000_000 - 1, 1)
-    if 2 * step > 3 * usual { bare += "nan\n".repeat(missing) }
-    bare += "{sample}\n"
-  }
-
-  :bare("{tenths}e-1", bare)
-}
-
-test "a table with times gets the report of its bare column, with nan for each dropout" (
-  events: Events,
-  separator: u8,
-) with scenarios {
-  lines = lines_of([:tone(14)] + events)
-  input = table_text(lines, ["\t", " ; ", ",", "  "][separator % 4])
-  with_tool(() => {
-    outcome = run_command("-n 16 -w hann --time t --column v", input)
-    match model_times(lines) {
-      :bare(rate, bare) => expect outcome == run_command("-n 16 -w hann -r {rate}", bare)
-      :refused(line) =>
-        expect outcome.exit_code == 1 and outcome.stderr.starts_with("psa: line {line} comes after")
-    }
-  })
-}
-
-test "a table without times gets the report of its bare column" (events: Events, separator: u8)
-    with scenarios {
-  lines = lines_of(events)
-  input = table_text(lines, ["\t", " ; ", ",", "  "][separator % 4])
-  bare = lines.map(line => match line {
-    :row(_, sample) => "{sample}\n"
-    :blank => "nan\n"
-    :comment => ""
-  })
-
-  with_tool(() => {
-    expect run_command("-n 16 -w hann -r 1 --column v", input)
-      == run_command("-n 16 -w hann -r 1", bare.join(""))
-  })
-}
-
-// A table of two probes is drawn as a list of these. Its fields are in thousandths.
-type ProbeEvent =
-  | tone(RowCount)
-  | zeros(RowCount)
-  | flat_top
-  | railed(is_plus: Bool, is_high: Bool)
-  | missing(is_plus: Bool)
-  | dropout
-
-type ProbeEvents = List<ProbeEvent> where it.size <= 12
-data ProbeRow { time: Int, plus: Int?, minus: Int? }
-
-const rail = 4_000_000_000_000_000_000
-
-// Both probes pick up hum, which `hum_level` can make too large for a float to hold the signal too.
-fn probe_rows(events: [ProbeEvent], hum_level: u32) -> List<ProbeRow> {
-  var rows = List<ProbeRow>(), time = 0
-  for event in [ProbeEvent.tone(17)] + events {
-    pairs: List<(Int?, Int?)> = match event {
-      :tone(count) => List.filled_by(count, n => (some(n * 37 % 101), some(-(n * 37 % 101))))
-      :zeros(count) => List.filled(count, (some(7), some(7)))
-      :flat_top => List.filled(3, (some(300), some(0)))
-      :missing(is_plus) => [if is_plus { (none, some(1)) } else { (some(1), none) }]
-      :railed(_, _) | :dropout => []
-    }
-
-    for (plus, minus) in pairs {
-      hum = Int(hum_level) * 1_000_003 * (time * 5 % 13 - 6)
-      rows.push(ProbeRow { time, plus: plus.map(x => x + hum), minus: minus.map(x => x + hum) })
-      time += 1
-    }
-
-    if event is :railed(is_plus, is_high) {
-      (on, near) = if is_high { (rail, rail - 1) } else { (-rail, 1 - rail) }
-      (plus, minus) = if is_plus { (on, near) } else { (near, on) }
-      rows.push(ProbeRow { time, plus, minus })
-      time += 1
-    }
-
-    if event is :dropout { time += 2 }
-  }
-
-  rows
-}
-
-// A slow model of --minus, in integers. It gives the bare column of the differences.
-fn model_differences(rows: [ProbeRow], is_timed: Bool) -> Text {
-  var bare = ""
-  for at, row in rows {
-    if is_timed and at > 0 { bare += "nan\n".repeat(row.time - rows[at - 1].time - 1) }
-    bare += match (row.plus, row.minus) {
-      (some(plus), some(minus)) if max(plus.abs(), minus.abs()) >= rail => "inf\n"
-      (some(plus), some(minus)) => "{plus - minus}e-3\n"
-      else => "nan\n"
-    }
-  }
-
-  bare
-}
-
-fn thousandths(field: Int?) -> Text { field.map(count => "{count}e-3") else "" }
-
-fn without_probe_warnings(report: Str) -> Text {
-  kept = report.lines().filter(line => not line.contains(" samples in --"))
-  (kept.join("\n") + "\n").replace("\n\n\n", "\n\n")
-}
-
-test "a table with --minus gets the report of its bare differences, whatever both probes pick up" (
-  events: ProbeEvents,
-  hum_level: u32,
-  is_timed: Bool,
-) with scenarios {
-  rows = probe_rows(events, hum_level)
-  options = "-n 16 -w hann"
-  pace = if is_timed { "--time t" } else { "-r 1" }
-  with_tool(() => {
-    outcome = run_command("{options} -c {rail}e-3 {pace} --column a --minus b", probe_table(rows))
-    bare = run_command("{options} -c none -r 1", model_differences(rows, is_timed)).stdout
-    limits = "at or below -{rail / 1000}, or at or above {rail / 1000}"
-    expect CommandResult { ..outcome, stdout: without_probe_warnings(outcome.stdout) }
-      == CommandResult { stdout: bare.replace("(no limits)", limits) }
-  })
-}
-
-// A probe that reads from 0 to 9. It may be steady, or have runs of zeros, flat tops, brief
-// clipping and missing samples. Its first 16 samples are sound, unless it's steady.
-fn faulty_probe(edit rng: random.Rng) -> List<Int?> {
-  is_steady = rng.chance(0.2)
-  level = [0, 5, 9][rng.below(3)]
-  var probe = List.filled_by(16, n => some(3 + (n + rng.below(2)) % 4))
-  while probe.size < 100 {
-    size = 1 + rng.below(24)
-    probe.append(match rng.below(8) {
-      0 => List.filled(size, some(0))
-      1 => List.filled(size % 4, some(9))
-      2 => List.filled_by(size, n => some(if n % 2 == 0 { 9 } else { 4 }))
-      3 => [none]
-      else => List.filled_by(size, _ => some(1 + rng.below(7)))
-    })
-  }
-
-  probe[..100].map(field => field.map(value => if is_steady { level } else { value }))
-}
-
-fn faulty_rows(seed: u64) -> List<ProbeRow> {
-  var rng = random.new(seed), time = 0
-  plus = faulty_probe(edit rng)
-  minus = faulty_probe(edit rng)
-  List.filled_by(100, n => {
-    time += if n >= 16 and rng.chance(0.05) { 2 + rng.below(5) } else { 1 }
-    ProbeRow { time, plus: plus[n], minus: minus[n] }
-  })
-}
-
-fn probe_table(rows: [ProbeRow]) -> Text {
-  lines = rows.map(row => "{thousandths(row.minus)},{row.time},{thousandths(row.plus)}\n")
-  "b,t,a\n" + lines.join("")
-}
-
-fn varies(probe: [Int?]) -> Bool { Set.of(probe.filter_map(field => field)).size > 1 }
-
-// The values that count as clipped in this probe.
-fn model_clipped(probe: [Int?], clip: Str) -> List<Int> {
-  if clip == "0:9e-3" { return [0, 9] }
-  if clip != "auto" or not varies(probe) { return [] }
-  values = probe.filter_map(field => field).sorted()
-  [values[0], values[values.size - 1]].filter(end => {
-    List.filled_by(probe.size - 2, at => at).any(at => probe[at..at + 3].all(field => field == end))
-  })
-}
-
-// A report's lines, without the probes' limits and warnings.
-fn apart_from_probes(outcome: CommandResult) -> List<Text> {
-  without_probe_warnings(outcome.stdout + outcome.stderr).lines().map(line => {
-    if line.starts_with("Clipped") { line.words().list()[..2].join(" ") } else { "{line}" }
-  })
-}
-
-test "a row is clipped exactly when one of its probes is, whatever its difference" (
-  seed: u64,
-  is_timed: Bool,
-) with scenarios {
-  rows = faulty_rows(seed)
-  clip = each("auto", "0:9e-3", "1e-2", "none")
-  in_plus = model_clipped(rows.map(row => row.plus), clip)
-  in_minus = model_clipped(rows.map(row => row.minus), clip)
-  marked = rows.map(row => ProbeRow {
-    ..row,
-    plus: row.plus.map(value => if in_plus.has(value) { rail } else { value }),
-    minus: row.minus.map(value => if in_minus.has(value) { rail } else { value }),
-  })
-
-  pace = if is_timed { "--time t" } else { "-r 1" }
-  with_tool(() => {
-    outcome = run_command("-n 16 -c {clip} {pace} --column a --minus b", probe_table(rows))
-    bare = run_command("-n 16 -c none -r 1", model_differences(marked, is_timed))
-    expect apart_from_probes(outcome) == apart_from_probes(bare)
-  })
-}
-
-fn warnings_in(outcome: CommandResult) -> List<Text> {
-  outcome.stdout.lines().filter(line => line.starts_with("Warning")).map(line => "{line}")
-}
-
-// The warnings of clipping and of zeros that a column gets alone, with its option's name put in.
-fn warnings_alone(options: Str, input: Str, option: Str) -> List<Text> {
-  outcome = run_command(options, input)
-  expect outcome.exit_code == 0
-  warnings_in(outcome)
-    .filter(line => line.contains(" samples are "))
-    .map(line => line.replace(" samples are ", " samples in {option} are "))
-}
-
-test "each probe that varies gets the warnings that it would get alone, ahead of the rest" (
-  seed: u64,
-  is_timed: Bool,
-) with scenarios {
-  rows = faulty_rows(seed)
-  input = probe_table(rows)
-  pace = if is_timed { "--time t" } else { "-r 1" }
-  options = "-n 16 {pace} -c {each("auto", "0:9e-3", "1e-2", "none")}"
-  with_tool(() => {
-    outcome = run_command("{options} --column a --minus b", input)
-    if outcome.stderr.contains("no segment fits") { return }
-
-    var expected = List<Text>()
-    if varies(rows.map(row => row.plus)) {
-      expected += warnings_alone("{options} --column a", input, "--column")
-    }
-
-    if varies(rows.map(row => row.minus)) {
-      expected += warnings_alone("{options} --column b", input, "--minus")
-    }
-
-    warnings = warnings_in(outcome)
-    expect warnings == expected + warnings.filter(line => not line.contains(" samples in --"))
-    expect outcome.exit_code == 0
-  })
 }

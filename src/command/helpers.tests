@@ -5,6 +5,9 @@ import ../signals { signal }
 pub fn column(samples: [F64]) -> Text { samples.map(sample => "{sample}\n").join("") }
 pub fn noise_column(size: Size) -> Text { column(signal(size, [], noise: 0.1)) }
 
+// How many like rows a generated table has at a stretch.
+pub type RowCount = Size where 1 <= it <= 20
+
 // Whether some line has just these words, however they're spaced.
 pub fn has_row(output: Str, words: Str) -> Bool {
   output.lines().any(line => line.words().list().join(" ") == words)
