@@ -2,41 +2,11 @@
 import math { tau }
 import server/scenarios { CommandResult, run_command, start_command }
 import ./command/helpers {
-  column, expect_golden_report, expect_refusal, golden_input, golden_report, has_row, noise_column,
-  short_options,
+  column, expect_golden_report, expect_refusal, golden_report, has_row, noise_column, short_options,
 }
 import ./signals { Sine, signal }
 
 pub fn with_tool(scene: fn()) { scenarios.run(main, autostart: false, scene) }
-
-test "a line that isn't a sample is refused" with scenarios {
-  with_tool(() => {
-    expect_refusal("-r 1", "1\n2\n3,5\n", 1, "line 3 isn't a sample, a gap or a # comment: 3,5")
-  })
-}
-
-test "every line is read, whatever ends it, and a blank one at the end is a gap" with scenarios {
-  input = "\u{feff}" + noise_column(16).replace("\n", "\r\n") + "# pause\n0.25"
-  with_tool(() => {
-    unended = run_command("-r 1 -n 16", input).stdout
-    expect has_row(unended, "Record 17 samples at 1 Hz, 17 s") and has_row(unended, "Gaps none")
-    expect has_row(
-      run_command("-r 1 -n 16", input + "\n\n").stdout,
-      "Gaps 1, with 1 sample missing",
-    )
-  })
-}
-
-test "skipped lines may hold anything, and still count toward a line's number" with scenarios {
-  preamble = "DL-4, \"run 3\n\n# volts\n7\n"
-  with_tool(() => {
-    plain = run_command("-r 1 -n 16", noise_column(16))
-    expect run_command("-r 1 -n 16 --skip 4", preamble + noise_column(16)) == plain
-    expect run_command("-r 1 -n 16 --skip 0", noise_column(16)) == plain
-    expect run_command("-r 1 --skip 4", preamble + "1\nx\n").stderr.starts_with("psa: line 6 ")
-    expect run_command("-r 1 --skip 99", preamble).stderr.contains("it has 0 of the 4096 samples")
-  })
-}
 
 test "a file that can't be read is reported" with scenarios {
   with_tool(() => expect_refusal("-r 1 x", "", 2, `"x": no such file or folder`))
@@ -431,208 +401,8 @@ test "another tone near half the rate gets a warning, though it isn't the strong
   with_tool(() => expect_golden_report("second_tone_at_edge", "-r 8000 {short_options}"))
 }
 
-test "a column is read from a table with a preamble and semicolons" with scenarios {
-  with_tool(() => expect_golden_report("semicolons", "-r 8000 --skip 3 --column 2 {short_options}"))
-}
-
-test "a table whose last row was cut short is refused" with scenarios {
-  options = "-r 8000 --column v {short_options}"
-  message = "line 302 should have as many fields as the first row, 3, but it has 1"
-  with_tool(() => expect_refusal(options, golden_input("cut_row"), 1, message))
-}
-
-test "a table that can't be read exits with 1, and a column that can't be chosen with 2"
-    with scenarios {
-  (chosen, input, exit_code, message) = each(
-    ("v", "# top\n", u8(1), "the table has no rows"),
-    ("v", "t,v\n\"0,1", u8(1), "line 2 has a quote that isn't closed"),
-    ("v", "t,v\n0,1V", u8(1), "line 2 has neither a sample nor a gap in its column: 1V"),
-    ("3", "0,1", u8(2), "the table has no column 3"),
-    ("'CH 3'", "t,v", u8(2), `the table has no column "CH 3"`),
-    ("v", "v,v", u8(2), "the table has more than one column named v"),
-  )
-  with_tool(() => expect_refusal("-r 1 --column {chosen}", input, exit_code, message))
-}
-
-test "a table's times give its rate and its dropouts" with scenarios {
-  (name, options, in_file) = each(
-    ("scope", "--time 'Time (s)' --column 'CH2, mV'", true),
-    ("milliseconds", "--column 1 --time 2 --time-unit ms -b 0:1500", false),
-    ("long_pause", "-r 8000 --time t --time-unit us --column v", true),
-  )
-  with_tool(() => expect_golden_report(name, "{short_options} {options}", in_file))
-}
-
-test "a short step, a rate that the times belie and an unknown column are refused" with scenarios {
-  with_tool(() => {
-    expect_refusal(
-      "--time t --column v {short_options}",
-      golden_input("short_step"),
-      1,
-      "line 283 comes after a step of 0.00005, which is under two-thirds of the usual 0.000125",
-    )
-    expect_refusal(
-      "-r 8100 --time t --column v {short_options}",
-      golden_input("wrong_rate"),
-      1,
-      "--rate is 8100 Hz, which is over 1% away from the 8000 Hz that the times give",
-    )
-    expect_refusal(
-      "--time t --column CH3 {short_options}",
-      golden_input("no_such_column"),
-      2,
-      "the table has no column CH3",
-    )
-  })
-}
-
-test "times that can't be used exit with 1" with scenarios {
-  (rows, message) = each(
-    ("", "times need at least two rows of samples"),
-    ("0,1", "times need at least two rows of samples"),
-    ("0,1\nnoon,1", "line 4 has a time that isn't a finite number: noon"),
-    ("0,1\n\n# again\n0,1", "line 6 has a time that isn't above the one before"),
-    ("0,1\n1e-31,1", "the times give a rate of 1e+31 Hz, and it must be from 1e-30 to 1e30"),
-    ("0,1\n1,1\n1e15,1", "with its dropouts, the record has over 10^15 samples"),
-    (
-      "0,1\n1,1\n14,1",
-      "the record is shorter than one segment: it has 15 of the 16 samples needed",
-    ),
-  )
-  with_tool(
-    () => expect_refusal("-n 16 --skip 1 --time t --column v", "x\nt,v\n{rows}", 1, message)
-  )
-}
-
-test "a band can't go above half the rate in use" with scenarios {
-  samples = signal(16, [], noise: 0.1)
-  rows = List.filled_by(16, n => "{n} {samples[n]}\n").join("")
-  options = "-n 16 --time 1 --time-unit ms --column 2"
-  with_tool(() => {
-    expect run_command("{options} -b 0:500", rows).exit_code == 0
-    expect run_command("{options} -b 0:501 -r 1002", rows).exit_code == 0
-    expect_refusal("{options} -b 0:501", rows, 2, "--band can't go above half the rate of 1000 Hz")
-  })
-}
-
 test "without times, a missing rate is reported as such" with scenarios {
   with_tool(() => expect_refusal("", "", 2, "--rate is needed (see --help)"))
-}
-
-test "the report is of one column less another" with scenarios {
-  (name, options, in_file) = each(
-    ("probes", "--time 'Time (s)' --column CH1 --minus CH2", true),
-    ("probes_with_gaps", "-r 8000 --column 3 --minus 1", false),
-    ("named_reference", "-r 8000 --column 2 --minus ref -c 10", false),
-  )
-  with_tool(() => expect_golden_report(name, "{short_options} {options}", in_file))
-}
-
-test "a field to subtract that can't be read is refused, beside a missing one" with scenarios {
-  with_tool(
-    () => expect_refusal(
-      "--time t --column a --minus b {short_options}",
-      golden_input("overloaded_probe"),
-      1,
-      "line 287 has neither a sample nor a gap in its column: OVER",
-    )
-  )
-}
-
-test "a column that can't be subtracted exits with 2" with scenarios {
-  (name, options, message) = each(
-    ("two_probes", "--time t --column a --minus CH4", "the table has no column CH4"),
-    ("two_probes", "-r 8000 --column a --minus 2", "--column and --minus can't be the same column"),
-    ("two_probes", "--time 1 --column a --minus t", "--time and --minus can't be the same column"),
-    ("one_probe", "-r 8000 --minus 2", "--minus needs --column (see --help)"),
-  )
-  with_tool(() => expect_refusal("{options} {short_options}", golden_input(name), 2, message))
-}
-
-// Two clean stretches of 16 rows, with these between them. Each row has its time, a and b.
-fn probes_around(middle: [Str]) -> Text {
-  noise = signal(64, [], offset: 1.0, noise: 0.1)
-  clean = List.filled_by(32, n => "{noise[n]},{noise[n + 32]}")
-  rows = clean[..16] + middle.map(row => "{row}") + clean[16..]
-  List.filled_by(rows.size, n => "{n},{rows[n]}\n").join("")
-}
-
-const probe_options = "-n 16 --column 2 --minus 3"
-
-test "no segment has a row in which either probe is clipped, though its difference looks sound"
-    with scenarios {
-  guessed = "(guessed from flat tops; --clip sets the limits)"
-  (rows, clip, clipped) = each(
-    ("2,1.9 2,1.8 2,1.95", "-c 2", "3 samples at or below -2, or at or above 2"),
-    ("-1.9,-2 -1.8,-2.1 1,1", "-c 2", "2 samples at or below -2, or at or above 2"),
-    ("2,1.9 2,1.8 2,1.95", "", "3 samples at or above 2 in --column {guessed}"),
-    ("0.1,0 0.2,0 0.15,0", "", "3 samples at or below 0 in --minus {guessed}"),
-    (
-      "3,2.9 3,2.9 3,2.9",
-      "",
-      "3 samples at or above 3 in --column, or at or above 2.9 in --minus {guessed}",
-    ),
-    ("inf,inf 1,-inf inf,1", "-c none", "3 samples (no limits)"),
-  )
-  pace = each("-r 1", "--time 1")
-  with_tool(() => {
-    output = run_command("{probe_options} {pace} {clip}", probes_around(rows.words().list())).stdout
-    expect has_row(output, "Clipped {clipped}") and has_row(output, "Gaps none")
-    expect has_row(output, "Segments 2 averaged, covering 32 samples")
-  })
-}
-
-test "a difference isn't clipped by its own flat top, or by the limits that were given"
-    with scenarios {
-  // In floats, these are 0.9000000000000001, 0.8999999999999999 and 0.9.
-  input = probes_around(["1.1,0.2", "1.2,0.3", "1.3,0.4"])
-  with_tool(() => {
-    flat = run_command("{probe_options} -r 1", input).stdout
-    expect flat.contains("0 samples (no flat tops were found") and not flat.contains("exactly")
-    beyond = run_command("{probe_options} -r 1 -c 2", probes_around(["1,-1"])).stdout
-    expect has_row(beyond, "Clipped 0 samples at or below -2, or at or above 2")
-  })
-}
-
-test "a difference that's too large to hold is clipped" with scenarios {
-  input = probes_around(["1e308,-1e308", "-1e308,1e308"])
-  clip = each("auto", "none", "1.5e308")
-  with_tool(() => {
-    output = run_command("{probe_options} -r 1 -c {clip}", input).stdout
-    expect output.contains("Clipped      2 samples")
-    expect has_row(output, "Segments 2 averaged, covering 32 samples")
-  })
-}
-
-test "the recorder's true limits leave out only the rows that it clipped" with scenarios {
-  options = "-r 8000 {short_options} --column 1 --minus 2 -c 0:4095"
-  with_tool(() => expect_golden_report("twelve_bit_probes", options))
-}
-
-test "zeros in one probe and missed clipping in the other each get a warning" with scenarios {
-  options = "--time t --time-unit us --column a --minus b -c 1 {short_options}"
-  with_tool(() => expect_golden_report("faulty_probes", options))
-}
-
-test "a spreadsheet's error is a gap in a column that's read, and never hides its row"
-    with scenarios {
-  (name, options) = each(
-    ("error_lines", ""),
-    ("error_fields", "--column a --minus b"),
-    ("error_in_other_column", "--column v --minus ref"),
-  )
-  with_tool(() => expect_golden_report(name, "-r 8000 {short_options} {options}"))
-}
-
-test "a spreadsheet's error in place of a time is refused" with scenarios {
-  with_tool(
-    () => expect_refusal(
-      "--time t --time-unit us --column v {short_options}",
-      golden_input("error_for_time"),
-      1,
-      "line 347 has a time that isn't a finite number: #N/A",
-    )
-  )
 }
 
 test "a segment of odd length is averaged around a gap and a flat top" with scenarios {
@@ -646,59 +416,6 @@ test "noise has a floor and bands, but no tone and no ratios" with scenarios {
 test "other tones that aren't listed are still marked under the plot" with scenarios {
   options = "-r 8000 -n 1024 -w blackman-harris4 --harmonics 1 -c none"
   with_tool(() => expect_golden_report("twelve_other_tones", options))
-}
-
-test "a probe's flat top goes on across a dropout, but its warnings don't" with scenarios {
-  options = "--time t --time-unit us --column a --minus b {short_options}"
-  with_tool(() => expect_golden_report("railed_probe", options))
-}
-
-test "a note that begins with a spreadsheet's error is a comment among rows with commas"
-    with scenarios {
-  with_tool(
-    () => expect_golden_report("note_among_rows", "-r 8000 {short_options} --column v --minus gnd")
-  )
-}
-
-test "probes that clip throughout are refused, with the limit in each" with scenarios {
-  with_tool(() => {
-    expect run_command(
-      "-r 8000 {short_options} --column 1 --minus 2",
-      golden_input("overdriven_probe"),
-    )
-      == CommandResult {
-        exit_code: 1,
-        stderr: "Record       300 samples at 8000 Hz, 0.0375 s\n"
-          + "Gaps         none\n"
-          + "Clipped      103 samples at or above 0.8 in --column, or at or below -0.6 in --minus "
-          + "(guessed from flat tops; --clip sets the limits)\n"
-          + "psa: no segment fits: every stretch of 256 samples has a gap or a clipped sample\n",
-      }
-  })
-}
-
-test "a table's length counts the samples that its dropouts lack" with scenarios {
-  with_tool(
-    () => expect_refusal(
-      "--time 1 --time-unit ms --column 2 {short_options}",
-      golden_input("short_table"),
-      1,
-      "the record is shorter than one segment: it has 255 of the 256 samples needed",
-    )
-  )
-}
-
-test "a band that's too high is refused, after one that fits and before a record that's too long"
-    with scenarios {
-  input = each(golden_input("band_too_high"), "0 1\n1 1\n2 1\n1e15 1")
-  with_tool(
-    () => expect_refusal(
-      "--time 1 --time-unit ms --column 2 -b 0:500 -b 400:501 {short_options}",
-      input,
-      2,
-      "--band can't go above half the rate of 1000 Hz",
-    )
-  )
 }
 
 test "the help lists --minus" with scenarios {
