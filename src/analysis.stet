@@ -27,6 +27,14 @@ pub data Survey {
 }
 
 pub fn survey(recording: Record, take probes: Pair<Probe>?, clip: clipping.Rule) -> Survey {
+  claim identical(
+    result.limits,
+    if old probes is none { clip.limits_for(recording.samples) } else { Limits {} },
+  )
+
+  claim (result.suspicions.zero_runs is not none)
+    == (record.has_zero_run(recording.samples) and not result.limits.clips(0.0))
+
   samples = recording.samples
 
   // A difference was never recorded, so only its probes can clip.

@@ -1,6 +1,6 @@
 // Adds up the power in ranges of frequency.
 import ./span
-import ./units { Axis }
+import ./units { Axis, Rate }
 
 // In hertz.
 pub data Band { low: F64, high: F64 }
@@ -17,6 +17,9 @@ pub Band is FromText {
     if range.low < 0.0 { none } else { Band { low: range.low, high: range.high } }
   }
 }
+
+// Nothing can be measured above half the rate.
+pub fn all_fit(bands: [Band], rate: Rate) -> Bool { bands.all(band => band.high <= rate / 2.0) }
 
 // A rate such as 33.3 isn't exact in a float, so a bin that's on an edge can come out below it, by
 // less than this part of its frequency.

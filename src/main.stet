@@ -1,16 +1,16 @@
-// The command: reads the options and the record, and prints the report.
+// The command: reads the options, runs each stage, and chooses the exit status.
 import cli
 import io
 import ./analysis { Settings }
-import ./bands { Band }
+import ./bands { Band, all_fit }
 import ./clipping { Limits }
 import ./columns { Choice }
-import ./differences { Pair }
-import ./probes { Probe }
-import ./record { Record }
+import ./inputs { Format, Input, LineCount, Request }
+import ./probes
+import ./record
 import ./report
 import ./segments { Percent, Shape }
-import ./timing { Spacing }
+import ./timing
 import ./units { Rate }
 import ./welch { Method }
 import ./window { Window }
@@ -18,7 +18,6 @@ import ./window { Window }
 // In a shorter segment, the offset alone would take nearly every bin.
 type SegmentLength = Int where 16 <= it
 type Order = Int where 1 <= it
-type LineCount = Int where 0 <= it
 
 // Averages the spectra of a recording, and reports its tones, harmonics, noise and distortion.
 // FILE, or standard input, has one sample on each line. A blank line, nan, NA or #N/A is a gap.
@@ -46,9 +45,7 @@ data Options {
     minus is none or minus != time, "--time and --minus can't be the same column",
     time_unit is none or time is not none, "--time-unit needs --time",
     harmonics <= segment, "--harmonics can't be above --segment",
-    rate is not some(given) or bands_fit(bands, given), "--band can't go above half the rate"
-
-fn bands_fit(bands: [Band], rate: Rate) -> Bool { bands.all(band => band.high <= rate / 2.0) }
+    rate is not some(given) or all_fit(bands, given), "--band can't go above half the rate"
 
 Options is cli.Cli {
   file as "FILE",
@@ -66,6 +63,20 @@ Options is cli.Cli {
   bands as "-b --band LOW:HIGH"
 }
 
+fn Options.format(self) -> Format {
+  choice = @column.map(samples => Choice { samples, times: @time, minus: @minus })
+  match (choice, @time, @rate) {
+    (none, none, some(rate)) => :bare_column(rate)
+    (some(chosen), none, some(rate)) => :untimed_table(chosen, rate)
+    (some(chosen), some(_), given_rate) => :timed_table(chosen, @time_unit else :s, given_rate)
+    else => never  // The options were refused.
+  }
+}
+
+fn Options.request(self) -> Request {
+  Request { path: @file?.path(), skip: @skip, format: @format(), clip: @clip, bands: @bands }
+}
+
 fn Options.settings(self, rate: Rate) -> Settings {
   method = Method { shape: Shape.overlapping(@segment, @overlap), window: @window }
   Settings { rate, method, highest_order: @harmonics, bands: @bands }
@@ -76,114 +87,25 @@ const unreadable: u8 = 2
 const wrong_option: u8 = 2
 const output_lost: u8 = 3
 
-// Hands over each line after the skipped ones, with its number in the whole input.
-fn for_each_line<E>(options: Options, handle: fn(Size, [u8]) fails E) {
-  var line_number: Size = 0
-  io.reader_or_stdin(options.file?.path()).each_line(line => {
-    line_number += 1
-    if line_number > options.skip { handle(line_number, line) }
-  })
-}
-
-fn read_bare_column(options: Options) -> Record {
-  var recording = Record {}
-  for_each_line(options, (line_number, line) => recording.add_line(line_number, line))
-  recording
-}
-
-fn read_table(options: Options, choice: Choice) -> columns.Contents {
-  var reader = columns.Reader(choice)
-  for_each_line(options, (line_number, line) => reader.add_line(line_number, line))
-  reader.finish()
-}
-
-// A record and the rate that's in use for it. It has `probes` if it's the difference of two
-// columns.
-data Input { recording: Record, rate: Rate, probes: Pair<Probe>? }
-
-fn assemble(
-  take samples: List<F64>,
-  take operands: Pair<List<F64>>?,
-  spacing: Spacing,
-  rate: Rate,
-  clip: clipping.Rule,
-) -> Input {
-  claim if succeeds { result.rate == rate }
-  claim if succeeds {
-    if old operands is none {
-      result.probes is none
-    } else {
-      any probes.examine returned pair { identical(result.probes, some(pair)) }
-    }
-  }
-
-  examined = match take operands {
-    some(pair) => some(probes.examine(edit samples, pair, spacing, clip))
-    none => none
-  }
-
-  Input { recording: spacing.record_of(samples), rate, probes: examined }
-}
-
-data BandTooHigh { rate: Rate }
-
-fn read_timed_table(options: Options, choice: Choice) -> Input {
-  // The record has the dropouts that its own times show, at the rate that's in use.
-  claim if succeeds {
-    any read_table returned table_contents {
-      any timing.with_dropouts(rows, _, _) returned record_made {
-        identical(result.recording, record_made)
-          and if table_contents.operands is none {
-            identical(rows, table_contents.samples)
-          } else {
-            any probes.examine(marked, _, _, _) returned _ { identical(rows, marked) }
-          }
-      }
-    }
-  }
-
-  claim before timing.with_dropouts(_, row_steps, pace) {
-    any read_table returned table_contents {
-      identical(row_steps, table_contents.timeline.steps)
-        and identical(
-          pace,
-          table_contents.timeline.find_pace(options.time_unit else :s, options.rate),
-        )
-    }
-  }
-
-  columns.Contents { samples, timeline, operands } = read_table(options, choice)
-  pace = timeline.find_pace(options.time_unit else :s, options.rate)
-  if not bands_fit(options.bands, pace.rate) { fail BandTooHigh { rate: pace.rate } }
-  assemble(samples, operands, :timed(timeline, pace), pace.rate, options.clip)
-}
-
-fn read_record(options: Options) -> Input {
-  // No line that was refused is passed over.
-  claim if succeeds { Record.add_line never failed }
-  claim if succeeds { columns.Reader.add_line never failed }
-
-  // The columns are those that were given, in their order.
-  claim before columns.Reader.new(chosen) {
+// The columns that are read are those that were given, in their order.
+claim before columns.Reader.new(chosen) {
+  any cli.read<Options>(_, _, _, _, _) returned options {
     options.column == chosen.samples
       and options.minus == chosen.minus
       and options.time == chosen.times
   }
+}
 
-  // The probes are examined in the very rows that were read, by the rule that was given.
-  claim before probes.examine(rows, pair, _, clip) {
-    identical(clip, options.clip) and any read_table returned table_contents {
-      identical(rows, table_contents.samples) and identical(some(pair), table_contents.operands)
-    }
+// Any probes are held to the rule for clipping that was given.
+claim before probes.examine(_, _, _, clip) {
+  any cli.read<Options>(_, _, _, _, _) returned options { identical(clip, options.clip) }
+}
+
+// Any times are read in the unit that was given, and with any rate that was.
+claim before inputs.read_timed_table(_, _, unit, given_rate) {
+  any cli.read<Options>(_, _, _, _, _) returned options {
+    unit == (options.time_unit else :s) and identical(given_rate, options.rate)
   }
-
-  choice =
-    options.column.map(samples => Choice { samples, times: options.time, minus: options.minus })
-  if choice is some(timed) and timed.times is not none { return read_timed_table(options, timed) }
-  rate = options.rate else panic("the options have a rate unless they have times")
-  untimed = choice else return Input { recording: read_bare_column(options), rate, probes: none }
-  contents = read_table(options, untimed)
-  assemble(contents.samples, contents.operands, :untimed, rate, options.clip)
 }
 
 // A spectrum is only ever taken of the record that was read, by the method and limits that were
@@ -200,7 +122,7 @@ claim before welch.estimate(samples, limits, method, _) {
 }
 
 claim before welch.estimate(samples, _, _, omitted) {
-  any read_record returned input {
+  any inputs.read returned input {
     identical(samples, input.recording.samples) and omitted == input.recording.omitted()
   }
 }
@@ -209,7 +131,7 @@ claim before welch.estimate(samples, _, _, omitted) {
 claim before welch.estimate(samples, _, _, _) {
   any cli.read<Options>(_, _, _, _, _) returned options {
     options.time is none
-      or any read_timed_table returned input { identical(samples, input.recording.samples) }
+      or any inputs.read_timed_table returned input { identical(samples, input.recording.samples) }
   }
 }
 
@@ -243,26 +165,30 @@ claim before io.write_stdout(_) { welch.estimate returned _ }
 fn main() -> u8 {
   // A refused record exits with 1, and any other gets a report. Only a written one exits with 0.
   claim if record.Record.add_line failed _ or welch.estimate failed _ { result == 1 }
-  claim if read_record failed columns.BadTable(_) | timing.BadTimes(_) { result == 1 }
-  claim if read_record failed columns.BadChoice(_) | BandTooHigh(_) { result == 2 }
-  claim after cli.read<Options>(_, _, _, _, _) returned _ { read_record called }
-  claim after read_record returned _ { welch.estimate called }
+  claim if inputs.read failed columns.BadTable(_) | timing.BadTimes(_) { result == 1 }
+  claim if inputs.read failed columns.BadChoice(_) | inputs.BandTooHigh(_) { result == 2 }
+  claim after cli.read<Options>(_, _, _, _, _) returned _ { inputs.read called }
+  claim after inputs.read returned _ { welch.estimate called }
   claim after welch.estimate returned _ { io.write_stdout called }
   claim if io.write_stdout failed _ { result == 3 }
   claim (result == 0) == (io.write_stdout returned _)
 
   options = cli.read<Options>("psa") catch e { return cli.report(e) }
-  Input { recording, rate, probes: examined } = read_record(options) catch e {
+  Input { recording, rate, probes: examined } = inputs.read(options.request()) catch e {
     return match e {
       record.BadLine(line) => io.report(refused, "psa: {line}")
       columns.BadTable(fault) => io.report(refused, "psa: {fault}")
       timing.BadTimes(fault) => io.report(refused, "psa: {fault}")
-      BandTooHigh(fault) =>
-        io.report(wrong_option, "psa: --band can't go above half the rate of {fault.rate} Hz")
+      inputs.BandTooHigh(fault) => io.report(wrong_option, "psa: {fault}")
       columns.BadChoice(fault) => io.report(wrong_option, "psa: {fault}")
       io.Error(reason) => io.report(unreadable, "psa: {reason}")
     }
   }
+
+  // The three kinds of input agree on this much, and saying so here keeps the proof quick.
+  prove (examined is none) == (options.minus is none)
+  prove if options.rate is some(given) { rate == given }
+  prove every band in options.bands { band.high <= rate / 2.0 }
 
   settings = options.settings(rate)
   survey = analysis.survey(recording, examined, options.clip)
@@ -273,6 +199,12 @@ fn main() -> u8 {
     }
 
     return io.report(refused, "psa: {e}")
+  }
+
+  prove (survey.suspicions.zero_runs is not none)
+    == (record.has_zero_run(recording.samples) and not survey.limits.clips(0.0))
+  prove any welch.estimate(samples, limits, _, _) returned _ {
+    identical(samples, recording.samples) and identical(limits, survey.limits)
   }
 
   io.write_stdout(report.render(survey, found, settings)) catch e {
