@@ -1,10 +1,11 @@
 // Reads a table a line at a time, and keeps the columns that were asked for.
 import system
+import ./comments { RowShape }
 import ./decimals
 import ./differences { Pair, Reading }
 import ./fields { Field, Separator }
-import ./record
 import ./timing { Timeline }
+import ./words
 
 // A column is given by its number, counting from 1, or else by its name.
 pub data Choice { samples: Text, times: Text? = none, minus: Text? = none }
@@ -141,7 +142,7 @@ spec fn reading_at(at: Int, line: [u8], layout: Layout) -> Reading? {
   row = try fields.split(line, layout.separator)
   if row.size != layout.field_count { return none }
   word = (try row.get(at)).text.trim()
-  Reading { word, value: try record.parse_sample(word) }
+  Reading { word, value: try words.parse_sample(word) }
 }
 
 // `sample` is what the line's column of samples says, less what any other says in the same line.
@@ -152,24 +153,11 @@ spec fn is_sample_of(sample: F64, line: [u8], layout: Layout) -> Bool {
   identical(sample, differences.subtract(plus, minus))
 }
 
-// Whether the first field that isn't blank is a spreadsheet's error. The rest of the line isn't
-// split, since it may have an unclosed quote.
-fn Reader.begins_with_error(self, line: [u8]) -> Bool {
-  separator = @layout?.separator else fields.find_separator(line)
-  record.is_spreadsheet_error(line.trim().cut(separator.byte).0.trim())
-}
-
 fn Reader.is_comment(self, line: [u8]) -> Bool {
-  claim if result {
-    line.trim().starts_with("#") and not @begins_with_error(line)
-  }
-
-  if not line.trim().starts_with("#") or @begins_with_error(line) { return false }
-
-  // What looks like an indented comment may be a row whose first field is empty.
-  layout = @layout else return true
-  if layout.separator is not :tab or not line.cut('#').0.has('\t') { return true }
-  fields.split(line, :tab)?.size != layout.field_count
+  comments.is_table_comment(line, @layout.map(layout => RowShape {
+    separator: layout.separator,
+    field_count: layout.field_count,
+  }))
 }
 
 pub fn Reader.add_line(edit self, line_number: Size, line: [u8]) {
@@ -234,7 +222,7 @@ fn Reader.add_gap(edit self) {
 
 fn read_field(field: Field, line_number: Size) -> Reading {
   word = field.text.trim()
-  value = record.parse_sample(word) else fail BadTable.bad_sample(line_number, record.quote(word))
+  value = words.parse_sample(word) else fail BadTable.bad_sample(line_number, words.quote(word))
   Reading { word, value }
 }
 
@@ -248,7 +236,7 @@ fn Reader.add_row(edit self, line_number: Size, line: [u8]) {
   plus = read_field(row[layout.samples_at], line_number)
   if layout.times_at is some(at) {
     text = row[at].text.trim()
-    time = decimals.read(text) else fail BadTable.bad_time(line_number, record.quote(text))
+    time = decimals.read(text) else fail BadTable.bad_time(line_number, words.quote(text))
     @contents.timeline.add(line_number, time)
   }
 

@@ -168,3 +168,7 @@ test "an error that's followed by words is a comment, unless that makes it a who
   expect samples_in("1,2\n#N/A is a gap\n#N/A;5\n3,4", "2") == "2 4"
   expect samples_in("1 2\n#N/A is a gap\n3 4", "2") fails BadTable.ragged(2, 4, 2)
 }
+
+test "ahead of the first row, its own spaces make such a note a row" {
+  expect samples_in("#N/A marks a lost sample\n1,2", "1") fails BadTable.ragged(2, 1, 5)
+}

@@ -1,7 +1,7 @@
-import ./record
+import ./words
 
 fn reading(word: Str) -> Reading {
-  Reading { word, value: record.parse_sample(word) else panic("not a sample") }
+  Reading { word, value: words.parse_sample(word) else panic("not a sample") }
 }
 
 fn less(plus: Str, minus: Str) -> F64 { subtract(reading(plus), reading(minus)) }

@@ -1,5 +1,7 @@
 // A recording, read from a column of numbers.
 import system
+import ./comments
+import ./words
 
 // A missing sample is kept as NaN, so that it holds its place and a sample takes just 8 bytes.
 pub data Record { samples: List<F64> = [], omissions: List<Omission> = [] }
@@ -23,28 +25,6 @@ pub BadLine is Shown {
   }
 }
 
-const quoted_bytes = 40
-
-// As much of a word as a message shows.
-pub fn quote(word: [u8]) -> Text { word.first_items(quoted_bytes).utf8_lossy() }
-
-// What a spreadsheet writes in a cell that has no value. It looks like a comment, but it's a gap.
-pub fn is_spreadsheet_error(word: [u8]) -> Bool {
-  ["#N/A", "#DIV/0!", "#VALUE!", "#REF!", "#NAME?", "#NUM!", "#NULL!"].any(
-    error => word == error.bytes
-  )
-}
-
-// This runs for every line, and a call would add 2% to the whole run.
-pub inline fn parse_sample(word: [u8]) -> F64? {
-  if word.to_float() is some(number) { return number }
-  if word.is_empty() or word.equals_no_case_ascii("na") or is_spreadsheet_error(word) {
-    return F64.nan()
-  }
-
-  word.to_inf_or_nan()
-}
-
 spec fn is_readable(word: [u8]) -> Bool {
   word.size == 0
     or word.starts_with("#")
@@ -56,7 +36,7 @@ spec fn is_readable(word: [u8]) -> Bool {
 pub fn Record.add_line(edit self, line_number: Size, line: [u8]) {
   // Only a comment is passed over. Any other line takes a sample's place, or is refused.
   claim if succeeds {
-    is_comment = line.trim().starts_with("#") and not is_spreadsheet_error(line.trim())
+    is_comment = line.trim().starts_with("#") and not words.is_spreadsheet_error(line.trim())
     @samples.size == old @samples.size + if is_comment { 0 } else { 1 }
   }
 
@@ -69,12 +49,13 @@ pub fn Record.add_line(edit self, line_number: Size, line: [u8]) {
   claim if @samples.size > old @samples.size {
     added = @samples[old @samples.size]
     (if line.trim().to_float() is some(number) { identical(added, number) })
-      and (if line.trim().size == 0 or is_spreadsheet_error(line.trim()) { added.is_nan() })
+      and (if line.trim().size == 0 or words.is_spreadsheet_error(line.trim()) { added.is_nan() })
   }
 
   word = line.trim()
-  if word.starts_with("#") and not is_spreadsheet_error(word) { return }
-  sample = parse_sample(word) else fail BadLine { number: line_number, start: quote(word) }
+  if comments.opens_comment(word) { return }
+  sample = words.parse_sample(word)
+    else fail BadLine { number: line_number, start: words.quote(word) }
   @samples.push(sample)
 }
 
