@@ -33,7 +33,7 @@ pub fn survey(recording: Record, take probes: Pair<Probe>?, clip: clipping.Rule)
   )
 
   claim (result.suspicions.zero_runs is not none)
-    == (record.has_zero_run(recording.samples) and not result.limits.clips(0.0))
+    == (suspicions.has_zero_run(recording.samples) and not result.limits.clips(0.0))
 
   samples = recording.samples
 
@@ -42,7 +42,7 @@ pub fn survey(recording: Record, take probes: Pair<Probe>?, clip: clipping.Rule)
     own = clip.limits_for(samples)
     (own, suspicions.find(recording, clip, own))
   } else {
-    (Limits {}, Suspicions { zero_runs: suspicions.find_zeros(recording, Limits {}) })
+    (Limits {}, Suspicions { zero_runs: suspicions.find_zero_runs(recording, Limits {}) })
   }
 
   Survey {

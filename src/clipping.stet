@@ -112,54 +112,3 @@ pub fn Rule.limits_for(self, samples: [F64]) -> Limits {
     :given(limits) => limits
   }
 }
-
-// A value, and how many samples have it.
-pub data PileUp { level: F64, count: Int }
-
-// A rail has at least this many samples on it, and fewer than this many glitches beyond it.
-const rail_samples = 10
-
-// A rounded sine has its top value up to about 2.5 times as often as the next one.
-const pile_up_ratio = 3
-
-// The outermost values of the samples that are neither missing nor clipped, from the outside in.
-// There are enough for the most glitches, a rail, and the value that's next to it. `side` is 1 for
-// the high end, and -1 for the low end.
-fn outermost(samples: [F64], limits: Limits, side: F64) -> List<PileUp> {
-  var piles = List<PileUp>(), cutoff = -F64.infinity()
-  for sample in samples {
-    if side * sample < cutoff or sample.is_nan() or limits.clips(sample) { continue }
-    at = piles.partition_point(pile => side * pile.level > side * sample)
-    if at < piles.size and piles[at].level == sample {
-      piles[at].count += 1
-    } else {
-      piles.insert(at, PileUp { level: sample, count: 1 })
-      piles.truncate(rail_samples + 1)
-      if piles.get(rail_samples) is some(innermost) { cutoff = side * innermost.level }
-    }
-  }
-
-  piles
-}
-
-// Clipping that the limits miss piles samples up on one value. So does a perfect sine that repeats
-// exactly, which is why this is only a suspicion. Lower values come first.
-pub fn Rule.suspicions(self, samples: [F64], limits: Limits) -> List<PileUp> {
-  var found = List<PileUp>()
-  if self == :given(Limits {}) { return found }
-  for (side, limit) in [(-1.0, limits.low), (1.0, limits.high)] {
-    piles = outermost(samples, limits, side)
-    var beyond = 0
-    for at, pile in piles {
-      is_rail = pile.count >= rail_samples and beyond < rail_samples
-
-      // A high tone can clip for just a sample or two at a time, which leaves no flat top.
-      is_brief = self is :guess and not limit.is_finite() and beyond == 0
-      stands_out = pile.count >= pile_up_ratio * (piles.get(at + 1)?.count else 1)
-      if (is_rail or is_brief) and stands_out { found.push_unique(pile) }
-      beyond += pile.count
-    }
-  }
-
-  found.sorted_by(pile => pile.level)
-}

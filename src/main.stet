@@ -10,6 +10,7 @@ import ./probes
 import ./record
 import ./report
 import ./segments { Percent, Shape }
+import ./suspicions
 import ./timing
 import ./units { Rate }
 import ./welch { Method }
@@ -155,7 +156,7 @@ claim before report.render(_, found, settings) {
 claim before report.render(survey, _, _) {
   any welch.estimate(samples, limits, _, _) returned _ {
     (survey.suspicions.zero_runs is not none)
-      == (record.has_zero_run(samples) and not limits.clips(0.0))
+      == (suspicions.has_zero_run(samples) and not limits.clips(0.0))
   }
 }
 
@@ -202,7 +203,7 @@ fn main() -> u8 {
   }
 
   prove (survey.suspicions.zero_runs is not none)
-    == (record.has_zero_run(recording.samples) and not survey.limits.clips(0.0))
+    == (suspicions.has_zero_run(recording.samples) and not survey.limits.clips(0.0))
   prove any welch.estimate(samples, limits, _, _) returned _ {
     identical(samples, recording.samples) and identical(limits, survey.limits)
   }

@@ -70,35 +70,3 @@ pub fn count_gaps(samples: [F64]) -> Int {
 
   gaps
 }
-
-// How many samples are in long runs of zeros, and the index of the first.
-pub data ZeroRuns { count: Int, first: Int }
-
-const zero_run_samples = 16
-
-pub spec fn has_zero_run(samples: [F64]) -> Bool {
-  any start in 0..samples.size - 15 {
-    every at in start..start + 16 { samples[at] == 0.0 }
-  }
-}
-
-// Some recorders fill a dropout with zeros. They may also be real silence, so they aren't a gap.
-pub fn find_zero_runs(samples: [F64]) -> ZeroRuns? {
-  claim (result is not none) == has_zero_run(samples)
-
-  var found: ZeroRuns? = none, in_a_row = 0
-  for at, sample in samples {
-    invariant 0 <= in_a_row <= at and every i in at - in_a_row..at { samples[i] == 0.0 }
-    invariant in_a_row == at or samples[at - in_a_row - 1] != 0.0
-
-    in_a_row = if sample == 0.0 { in_a_row + 1 } else { 0 }
-    if in_a_row < zero_run_samples { continue }
-    runs = found else ZeroRuns { count: 0, first: at + 1 - in_a_row }
-
-    // A run's first samples are counted together, once it's long enough.
-    added = if in_a_row == zero_run_samples { in_a_row } else { 1 }
-    found = ZeroRuns { ..runs, count: runs.count + added }
-  }
-
-  found
-}
