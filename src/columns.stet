@@ -21,18 +21,18 @@ fn Choice.has_header(self) -> Bool {
 pub type BadChoice =
   | absent(column: Text)
   | ambiguous(column: Text)
-  | same_for_both
+  | time_is_samples
   | minus_is_samples
-  | minus_is_times
+  | minus_is_time
 
 pub BadChoice is Shown {
   fn text(self) -> LogLine {
     match self {
       :absent(column) => "the table has no column {column}"
       :ambiguous(column) => "the table has more than one column named {column}"
-      :same_for_both => "--column and --time can't be the same column"
+      :time_is_samples => "--column and --time can't be the same column"
       :minus_is_samples => "--column and --minus can't be the same column"
-      :minus_is_times => "--time and --minus can't be the same column"
+      :minus_is_time => "--time and --minus can't be the same column"
     }
   }
 }
@@ -108,10 +108,10 @@ fn Layout.new(choice: Choice, line_number: Size, line: [u8]) -> Layout {
   row = fields.split(line, separator) else fail BadTable.unclosed_quote(line_number)
   samples_at = locate(choice.samples, row)
   times_at = choice.times.map(times => locate(times, row))
-  if times_at == samples_at { fail BadChoice.same_for_both }
+  if times_at == samples_at { fail BadChoice.time_is_samples }
   minus_at = choice.minus.map(minus => locate(minus, row))
   if minus_at == samples_at { fail BadChoice.minus_is_samples }
-  if minus_at is not none and minus_at == times_at { fail BadChoice.minus_is_times }
+  if minus_at is not none and minus_at == times_at { fail BadChoice.minus_is_time }
   Layout { separator, field_count: row.size, samples_at, times_at, minus_at }
 }
 

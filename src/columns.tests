@@ -76,9 +76,9 @@ test "a time that isn't a finite number is refused, even if its sample is missin
   )
 }
 
-test "one column can't be both, however it's given" {
+test "one column can't hold both the samples and the times, however it's given" {
   (samples, times) = each(("v", "v"), ("v", "2"), ("2", "v"), ("2", "02"))
-  expect contents_of("t,v", Choice { samples, times }) fails BadChoice.same_for_both
+  expect contents_of("t,v", Choice { samples, times }) fails BadChoice.time_is_samples
 }
 
 fn differences_in(text: Str, samples: Str, minus: Str) -> Text {
@@ -110,7 +110,7 @@ test "the column that's subtracted has to be there once, and be neither of the o
   expect contents_of(header, Choice { ..choose, minus: "b" }) fails BadChoice.ambiguous("b")
   for (samples, times) in [("a", "t"), ("2", "1"), ("02", "01")] {
     expect contents_of(header, Choice { ..choose, minus: samples }) fails BadChoice.minus_is_samples
-    expect contents_of(header, Choice { ..choose, minus: times }) fails BadChoice.minus_is_times
+    expect contents_of(header, Choice { ..choose, minus: times }) fails BadChoice.minus_is_time
   }
 }
 

@@ -69,8 +69,8 @@ fn find_summits(spectrum: Spectrum) -> List<Summit> {
   var summits = List<Summit>()
   for bin in reach..power.size {
     if power[bin] <= lowest or not is_summit(power, bin, reach) { continue }
-    if background(power, bin, reach) is some(level) and power[bin] > prominence * level {
-      summits.push(Summit { bin, background: level })
+    if background(power, bin, reach) is some(around) and power[bin] > prominence * around {
+      summits.push(Summit { bin, background: around })
     }
   }
 
@@ -80,9 +80,9 @@ fn find_summits(spectrum: Spectrum) -> List<Summit> {
 // Whether what varies in the offset's bins stands out from the nearest noise, as a tone would.
 pub fn has_peak_in_offset(spectrum: Spectrum, noise_bins: [Int]) -> Bool {
   nearest = noise_bins.first_items(neighborhood).map(bin => spectrum.power[bin])
-  level = median(nearest) else return false
+  around = median(nearest) else return false
   height = spectrum.slow_power / F64(spectrum.method.window.reach())
-  height > needed_prominence(spectrum) * level
+  height > needed_prominence(spectrum) * around
 }
 
 // The tone's level is the power above the background, and its position is that power's center of

@@ -15,7 +15,7 @@ test "a lone sine is one peak, wherever it falls between bins" {
   expect is_within(peaks[0].position, position, 2e-3) and is_within(peaks[0].level, 0.5, 5e-4)
 }
 
-test "the strongest is the one with the most power, and not the one with the highest bin" {
+test "the strongest is the one with the highest level, and not the one with the highest bin" {
   peaks = find(spectrum_of(signal(1024, [at_bin(50.0), at_bin(100.5, 1.05)]), 512, :hann))
   expect peaks.map(peak => peak.position.round_to(1)) == [100.5, 50.0]
 }

@@ -42,9 +42,9 @@ pub fn ratios(spectrum: Spectrum, found: Tones, budget: Budget, floor: Floor?) -
   tone = found.main?.level else return measured
   if budget.harmonics.bin_count > 0 { measured.thd = budget.harmonics.power / tone }
   measured.sfdr = strongest_spur(spectrum, found).map(spur => tone / spur)
-  if floor is some(level) {
+  if floor is some(per_bin) {
     // Noise goes on under the other bins, where it can't be measured. That flatters the plain SNR.
-    unseen_noise = level.median * F64(spectrum.power.size - budget.noise.bin_count)
+    unseen_noise = per_bin.median * F64(spectrum.power.size - budget.noise.bin_count)
     measured.snr = tone / budget.noise.power
     measured.full_band_snr = tone / (budget.noise.power + unseen_noise)
     measured.sinad = tone / (budget.noise.power + budget.harmonics.power)

@@ -3,7 +3,7 @@ import ./analysis { Analysis, Settings, Survey }
 import ./clipping { Limits }
 import ./plot
 import ./suspicions { Suspicions }
-import ./tables
+import ./listings
 import ./units { format_decibels, significant }
 
 const label_width = 13
@@ -37,12 +37,12 @@ fn describe_clipping(survey: Survey) -> Text {
       describe_limits(pair.plus.limits, in_plus) + describe_limits(pair.minus.limits, in_minus)
   }
 
-  levels = sides.join(", or ")
+  thresholds = sides.join(", or ")
   match (survey.clip, sides.is_empty()) {
     (:guess, true) => "{count} (no flat tops were found; --clip sets the limits)"
-    (:guess, false) => "{count} {levels} (guessed from flat tops; --clip sets the limits)"
+    (:guess, false) => "{count} {thresholds} (guessed from flat tops; --clip sets the limits)"
     (:given(_), true) => "{count} (no limits)"
-    (:given(_), false) => "{count} {levels}"
+    (:given(_), false) => "{count} {thresholds}"
   }
 }
 
@@ -75,9 +75,9 @@ fn describe_offset(found: Analysis) -> Text {
 
 fn describe_tone(found: Analysis) -> Text {
   peak = found.tones.main else return "none found"
-  power = peak.level
-  amplitude = significant((2.0 * power).sqrt())
-  "{found.axis.format_bins(peak.position)} Hz, {format_decibels(power)} dB, amplitude {amplitude}"
+  amplitude = significant((2.0 * peak.level).sqrt())
+  hertz = found.axis.format_bins(peak.position)
+  "{hertz} Hz, {format_decibels(peak.level)} dB, amplitude {amplitude}"
 }
 
 fn describe_floor(found: Analysis) -> Text {
@@ -144,10 +144,10 @@ pub fn render(survey: Survey, found: Analysis, settings: Settings) -> Text {
     record_section(survey, settings) + method_section(found),
     figures_section(found),
     warnings_section(survey, found),
-    tables.harmonics(found),
-    tables.other_tones(found),
-    tables.budget(found),
-    tables.band_powers(found, settings.bands),
+    listings.harmonics(found),
+    listings.other_tones(found),
+    listings.budget(found),
+    listings.band_powers(found, settings.bands),
     plot.draw(found),
   ]
   sections.filter(section => not section.is_empty()).join("\n")

@@ -224,9 +224,9 @@ test "THD is true or warned of, and warned of exactly when a harmonic's row has 
   samples = signal(512, [Sine { cycles }, harmonic, drift], noise: 1e-4)
   report = report_of(samples, :guess, 256, highest_order) else panic("the record is clean")
 
-  table_text = report.split_text("\n\n").first_where(part => part.starts_with("Harmonic "))
+  listing = report.split_text("\n\n").first_where(part => part.starts_with("Harmonic "))
     else panic("there's a tone")
-  is_in_doubt = table_text.contains("hidden") or table_text.contains("overlaps")
+  is_in_doubt = listing.contains("hidden") or listing.contains("overlaps")
   warnings = warnings_in(report)
   expect warnings.count(warning => warning == thd_warning) == if is_in_doubt { 1 } else { 0 }
   if is_in_doubt {
@@ -289,7 +289,7 @@ fn word_in(text: Str, label: Str, place: Int) -> Text {
 }
 
 fn reads_as(word: Str, power: F64) -> Bool {
-  word.to_float() is some(level) and is_within(level, 10.0 * power.log10(), 0.011)
+  word.to_float() is some(decibels) and is_within(decibels, 10.0 * power.log10(), 0.011)
 }
 
 // A tone's power, in hundredths of what the noise puts in one bin.
@@ -316,8 +316,8 @@ test "a tone reads its own power, however much noise is under it" (
 
   found = analysis_of(List.filled_by(512 * 100, n => segment[n % 512]), window, 1)
   expect reads_as(word_in(figures_section(found), "Main tone", 4), main)
-  expect reads_as(word_in(tables.other_tones(found), "1 ", 2), other)
-  expect reads_as(word_in(tables.other_tones(found), "1 ", 3), other / main)
+  expect reads_as(word_in(listings.other_tones(found), "1 ", 2), other)
+  expect reads_as(word_in(listings.other_tones(found), "1 ", 3), other / main)
 }
 
 // A slow model of a tone's level, in README.md's words.
@@ -334,7 +334,7 @@ fn model_level(power: [F64], peak: Peak, reach: Int) -> F64 {
     [below + above, below + above]
   }
 
-  median = sides.filter_map(side => peaks.median(side)).max_by(level => level)
+  median = sides.filter_map(side => peaks.median(side)).max_by(height => height)
     else panic("a peak has bins beside it")
   math.sum_of(power[peak.first..peak.end], height => max(height - median, 0.0))
 }
@@ -367,8 +367,8 @@ test "in sloped noise, the tones' order, levels and ratios agree with a slow mod
   listed = ranked.filter(((peak, _)) => found.tones.others.any(other => other.top == peak.top))
   for i, (peak, level) in listed {
     expect found.tones.others[i].top == peak.top
-    expect reads_as(word_in(tables.other_tones(found), "{i + 1} ", 2), level)
-    expect reads_as(word_in(tables.other_tones(found), "{i + 1} ", 3), level / tone)
+    expect reads_as(word_in(listings.other_tones(found), "{i + 1} ", 2), level)
+    expect reads_as(word_in(listings.other_tones(found), "{i + 1} ", 3), level / tone)
   }
 
   // What the tone is compared with still has all of its bins' power.
@@ -379,7 +379,7 @@ test "in sloped noise, the tones' order, levels and ratios agree with a slow mod
   expect reads_as(word_in(figures, "SINAD", 1), tone / (hiss + second))
   if second > 0.0 {
     expect reads_as(word_in(figures, "THD", 1), second / tone)
-    expect reads_as(word_in(tables.harmonics(found), "2 ", 3), second / tone)
+    expect reads_as(word_in(listings.harmonics(found), "2 ", 3), second / tone)
   }
 
   sfdr = found.ratios.sfdr else panic("there's a spur")
@@ -387,5 +387,5 @@ test "in sloped noise, the tones' order, levels and ratios agree with a slow mod
     expect sfdr <= 1.000001 * tone / math.sum(power[peak.first..peak.end])
   }
 
-  expect reads_as(word_in(tables.budget(found), "tone", 2), math.sum(power[main.first..main.end]))
+  expect reads_as(word_in(listings.budget(found), "tone", 2), math.sum(power[main.first..main.end]))
 }

@@ -26,7 +26,7 @@ pub fn share_of(spectrum: Spectrum, members: [Int]) -> Share {
   Share { members: proof_only(members), bin_count: members.size, power }
 }
 
-// How far a harmonic's level can be trusted.
+// How far a harmonic's power can be trusted.
 pub table Clarity | remark: Str {
   clear           | ""
   no_peak         | "no clear peak"

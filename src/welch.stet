@@ -67,8 +67,8 @@ fn Totals.add(edit self, segment: [F64]) {
   var values = List.filled_by(segment.size, n => Complex { re: segment[n] * @weights[n] })
   @transform.apply(edit values)
   for bin in 0..@squares.size { @squares[bin] += values[bin].squared_magnitude() }
-  for bin, level in @steady {
-    @slow_squares[bin] += values[bin].minus(level).squared_magnitude()
+  for bin, from_mean in @steady {
+    @slow_squares[bin] += values[bin].minus(from_mean).squared_magnitude()
   }
 
   for sample in segment { @largest_sample = max(@largest_sample, sample.abs()) }

@@ -43,7 +43,7 @@ test "silence has no tone and no ratios" with scenarios {
     expect not output.contains("NaN") and output.count("Warning") == 2
     expect output.contains("Warning      64 samples are exactly 0.")
     expect output.contains("Warning      64 samples are in runs of zeros, the first at sample 1.")
-    expect not output.contains("dBc")  // A table with no rows has no heading.
+    expect not output.contains("dBc")  // A listing with no rows has no heading.
   })
 }
 
@@ -119,7 +119,7 @@ test "a twelfth harmonic is measured, and a third band gets a row" with scenario
   with_tool(() => expect_golden_report("twelfth_harmonic", options))
 }
 
-// The first word of each row of the table that has this heading.
+// The first word of each row of the listing that has this heading.
 fn first_column(output: Str, heading: Str) -> List<Text> {
   part = output.split_text("\n\n").first_where(each => each.starts_with(heading)) else return []
   part.lines()[1..].map(line => "{line.cut(' ').0}")

@@ -1,4 +1,4 @@
-// The report's tables. One that would have no rows is empty text.
+// The parts of the report that list things in rows. One that would have no rows is empty text.
 import unicode { Align }
 import ./analysis { Analysis }
 import ./bands { Band }
@@ -14,8 +14,8 @@ fn layout(headings: List<Text>, rows: List<List<Text>>) -> Text {
   unicode.format_table([headings] + rows, alignments)
 }
 
-// A share's power in decibels, relative to `reference`.
-fn level(share: Share, reference: F64 = 1.0) -> Text {
+// All the power in a share's bins, in decibels, relative to `reference`.
+fn format_power(share: Share, reference: F64 = 1.0) -> Text {
   if share.bin_count == 0 { "-" } else { format_decibels(share.power / reference) }
 }
 
@@ -37,8 +37,8 @@ pub fn harmonics(found: Analysis) -> Text {
     rows.push([
       "{overtone.harmonic.order}",
       found.axis.format_bins(overtone.harmonic.position),
-      level(overtone.share),
-      level(overtone.share, tone.level),
+      format_power(overtone.share),
+      format_power(overtone.share, tone.level),
       remarks(overtone),
     ])
   }
@@ -75,7 +75,12 @@ pub fn budget(found: Analysis) -> Text {
   ]
   var rows = List<List<Text>>()
   for (name, share) in parts {
-    rows.push([name, share.bin_count.with_commas(), level(share), percent(share, total.power)])
+    rows.push([
+      name,
+      share.bin_count.with_commas(),
+      format_power(share),
+      percent(share, total.power),
+    ])
   }
 
   layout(["Counted as", "Bins", "dB", "% of power"], rows)
@@ -93,9 +98,9 @@ pub fn band_powers(found: Analysis, chosen: [Band]) -> Text {
     rows.push([
       "{band.low} to {band.high}",
       share.bin_count.with_commas(),
-      level(share),
+      format_power(share),
       percent(share, total),
-      level(noise),
+      format_power(noise),
     ])
   }
 
