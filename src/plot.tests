@@ -1,9 +1,6 @@
-import ./analysis { Settings }
-import ./clipping { Limits }
-import ./segments { Shape }
+import ./analysis { Setup }
+import ./record { Record }
 import ./signals { Sine, signal }
-import ./welch { Method }
-import ./record
 
 test "a narrow tone keeps its height, in just one column" {
   var power = List.filled(2049, 1.0)
@@ -30,13 +27,8 @@ test "any range of levels fits the plot" {
 // The marks under the plot of a tone at this many cycles, with these of its harmonics.
 fn marks_of(cycles: F64, orders: [Int]) -> List<Text> {
   sines = orders.map(order => Sine { cycles: F64(order) * cycles, amplitude: 1.0 / F64(order) })
-  method = Method { shape: Shape.overlapping(4096, 0), window: :hann }
-  settings = Settings { rate: 1.0, method, highest_order: 10, bands: [] }
-  found = analysis.analyze(
-    record.Record { samples: signal(4096, sines, noise: 1e-3) },
-    Limits {},
-    settings,
-  )
+  setup = Setup { length: 4096, overlap: 0, highest_order: 10 }
+  found = setup.analyze(Record { samples: signal(4096, sines, noise: 1e-3) })
   marks(found).words().map(word => "{word}")
 }
 

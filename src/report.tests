@@ -1,23 +1,25 @@
 import math { tau }
 import random
+import ./analysis { Setup }
 import ./clipping { Limits, Rule }
 import ./peaks { Peak }
 import ./record { Omission, Record }
-import ./segments { Shape }
 import ./signals { Sine, is_within, signal }
-import ./welch { Method }
 import ./window { Window }
 
 type Length = Size where 16 <= it <= 200
 type Order = Int where 1 <= it <= 16
 
+// Fails if the record is refused.
+fn report_of(recording: Record, setup: Setup) -> Text {
+  render(setup.survey(recording), setup.analyze(recording), setup.settings())
+}
+
 // A record is either refused, or gets a report in which every figure is a number.
 fn expect_sound_report(samples: [F64], length: Length, window: Window, highest_order: Order) {
-  method = Method { shape: Shape.overlapping(length, 50), window }
-  rate = each(1e-30, 44100.0, 1e30)
-  settings = Settings { rate, method, highest_order, bands: [] }
-  survey = analysis.survey(Record { samples }, none, :given(Limits {}))
-  found = analysis.analyze(Record { samples }, survey.limits, settings) catch _ {
+  setup = Setup { rate: each(1e-30, 44100.0, 1e30), length, window, highest_order }
+  recording = Record { samples }
+  found = setup.analyze(recording) catch _ {
     expect samples.any(sample => sample != 0.0 and not (1e-100 <= sample.abs() <= 1e100))
     return
   }
@@ -29,7 +31,7 @@ fn expect_sound_report(samples: [F64], length: Length, window: Window, highest_o
   }
 
   expect found.spectrum.power.all(power => power >= 0.0 and power.is_finite())
-  text = render(survey, found, settings).replace("write nan there", "").lower_ascii()
+  text = report_of(recording, setup).replace("write nan there", "").lower_ascii()
   expect not text.contains("nan") and not text.contains("infinity")
 }
 
@@ -63,16 +65,8 @@ test "a record whose one large sample is tapered away is still reported" {
   expect_sound_report(samples, 60, :hann, 1)
 }
 
-// This is none if the record is refused.
-fn report_of(samples: [F64], clip: Rule, length: Size = 16, highest_order: Size = 1) -> Text? {
-  method = Method { shape: Shape.overlapping(length, 50), window: :hann }
-  settings = Settings { rate: 1.0, method, highest_order, bands: [] }
-  survey = analysis.survey(Record { samples }, none, clip)
-  found = analysis.analyze(Record { samples }, survey.limits, settings) catch _ { return none }
-  render(survey, found, settings)
-}
-
-fn warnings_in(report: Str) -> List<Text> {
+// The text of each warning, in order.
+pub fn warnings_in(report: Str) -> List<Text> {
   report.lines().filter_map(line => line.strip_prefix("Warning      ").map(words => "{words}"))
 }
 
@@ -97,7 +91,7 @@ test "an overdriven recorder's rails are never averaged in silence" (
   for n in 0..below { samples[100 * n + 50] = -1.5 }
 
   clip = Rule.read(each("auto", "1", "2", "-32768:32767")) else panic("it's a rule")
-  report = report_of(samples, clip) else return
+  report = report_of(Record { samples }, Setup { clip }) catch _ { return }
   for rail in [low, high] {
     is_warned = warnings_in(report).has(clipping_warning(samples, rail))
     expect is_warned != clip.limits_for(samples).clips(rail)
@@ -146,7 +140,7 @@ test "the warnings of clipping agree with a slow model" (seed: u64) {
   clip = Rule.read(each("auto", "none", "10", "7", "0:3", "0.6:9", "0:1")) else panic("it's a rule")
   for _ in 0..10 {
     samples = piled_samples(edit rng)
-    report = report_of(samples, clip) else continue
+    report = report_of(Record { samples }, Setup { clip }) catch _ { continue }
     limits = clip.limits_for(samples)
     negated = samples.map(sample => -sample)
     var values = samples.filter(sample => sample.is_finite()).sorted_by(sample => sample)
@@ -190,7 +184,7 @@ test "every run of zeros that isn't clipped is counted in one warning" (runs: Ru
   clean = signal(16, [], offset: each(0.0, 0.5, -0.5), noise: 0.1)
   samples = each(clean + filled, filled + clean)
   clip = Rule.read(each("auto", "none", "1", "0:1", "0.1:1", "-1:0")) else panic("it's a rule")
-  report = report_of(samples, clip) else return
+  report = report_of(Record { samples }, Setup { clip }) catch _ { return }
   places = List.filled_by(samples.size, at => at).filter(at => is_in_zero_run(samples, at))
   warnings = warnings_in(report)
   is_due = not places.is_empty() and not clip.limits_for(samples).clips(0.0)
@@ -222,7 +216,7 @@ test "THD is true or warned of, and warned of exactly when a harmonic's row has 
   harmonic = Sine { cycles: F64(min(order, highest_order)) * cycles, amplitude: 0.1 }
   drift = Sine { cycles: 0.001, amplitude: if has_drift { 0.01 } else { 0.0 } }
   samples = signal(512, [Sine { cycles }, harmonic, drift], noise: 1e-4)
-  report = report_of(samples, :guess, 256, highest_order) else panic("the record is clean")
+  report = report_of(Record { samples }, Setup { length: 256, clip: :guess, highest_order })
 
   listing = report.split_text("\n\n").first_where(part => part.starts_with("Harmonic "))
     else panic("there's a tone")
@@ -238,15 +232,10 @@ test "THD is true or warned of, and warned of exactly when a harmonic's row has 
 }
 
 // The report, or else the refusal and what the record holds.
-fn outcome_of(recording: Record, clip: Rule) -> Text {
-  method = Method { shape: Shape.overlapping(16, 50), window: :hann }
-  settings = Settings { rate: 1.0, method, highest_order: 2, bands: [] }
-  survey = analysis.survey(recording, none, clip)
-  found = analysis.analyze(recording, survey.limits, settings) catch e {
-    return "{record_section(survey, settings)}{e}"
+fn outcome_of(recording: Record, setup: Setup) -> Text {
+  report_of(recording, setup) catch e {
+    "{record_section(setup.survey(recording), setup.settings())}{e}"
   }
-
-  render(survey, found, settings)
 }
 
 type PartSize = Size where 1 <= it <= 24
@@ -271,16 +260,12 @@ test "a dropout that's kept as one sample is reported as if all were there" (par
     }
   }
 
-  clip = each(Rule.guess, Rule.given(Limits {}))
-  expect outcome_of(shortened, clip) == outcome_of(whole, clip)
+  setup = Setup { clip: each(Rule.guess, Rule.given(Limits {})), highest_order: 2 }
+  expect outcome_of(shortened, setup) == outcome_of(whole, setup)
 }
 
 // Segments of 512 samples that don't overlap, at a rate that makes a bin 1 Hz.
-fn analysis_of(samples: [F64], window: Window, highest_order: Size) -> Analysis {
-  method = Method { shape: Shape.overlapping(512, 0), window }
-  settings = Settings { rate: 512.0, method, highest_order, bands: [] }
-  analysis.analyze(Record { samples }, Limits {}, settings)
-}
+const one_hertz_bins = Setup { rate: 512.0, length: 512, overlap: 0 }
 
 // The word at this place in the line that starts with `label`.
 fn word_in(text: Str, label: Str, place: Int) -> Text {
@@ -314,7 +299,8 @@ test "a tone reads its own power, however much noise is under it" (
     if n == 256 { click } else { sum }
   })
 
-  found = analysis_of(List.filled_by(512 * 100, n => segment[n % 512]), window, 1)
+  samples = List.filled_by(512 * 100, n => segment[n % 512])
+  found = Setup { ..one_hertz_bins, window }.analyze(Record { samples })
   expect reads_as(word_in(figures_section(found), "Main tone", 4), main)
   expect reads_as(word_in(listings.other_tones(found), "1 ", 2), other)
   expect reads_as(word_in(listings.other_tones(found), "1 ", 3), other / main)
@@ -356,7 +342,7 @@ test "in sloped noise, the tones' order, levels and ratios agree with a slow mod
     sample += noise
   }
 
-  found = analysis_of(samples, window, 2)
+  found = Setup { ..one_hertz_bins, window, highest_order: 2 }.analyze(Record { samples })
   power = found.spectrum.power
   ranked = peaks.find(found.spectrum)
     .map(peak => (peak, model_level(power, peak, window.reach())))

@@ -2,6 +2,7 @@
 import random
 import server/scenarios { CommandResult, run_command }
 import ../main { with_tool }
+import ../report { warnings_in }
 import ./generated_differences {
   ProbeRow, model_differences, probe_table, rail, without_probe_warnings,
 }
@@ -77,15 +78,11 @@ test "a row is clipped exactly when one of its probes is, whatever its differenc
   })
 }
 
-fn warnings_in(outcome: CommandResult) -> List<Text> {
-  outcome.stdout.lines().filter(line => line.starts_with("Warning")).map(line => "{line}")
-}
-
 // The warnings of clipping and of zeros that a column gets alone, with its option's name put in.
 fn warnings_alone(options: Str, input: Str, option: Str) -> List<Text> {
   outcome = run_command(options, input)
   expect outcome.exit_code == 0
-  warnings_in(outcome)
+  warnings_in(outcome.stdout)
     .filter(line => line.contains(" samples are "))
     .map(line => line.replace(" samples are ", " samples in {option} are "))
 }
@@ -111,7 +108,7 @@ test "each probe that varies gets the warnings that it would get alone, ahead of
       expected += warnings_alone("{options} --column b", input, "--minus")
     }
 
-    warnings = warnings_in(outcome)
+    warnings = warnings_in(outcome.stdout)
     expect warnings == expected + warnings.filter(line => not line.contains(" samples in --"))
     expect outcome.exit_code == 0
   })
