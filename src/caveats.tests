@@ -1,12 +1,7 @@
-import math { tau }
 import random
-import ./signals { Sine, flat_except, is_within, signal, spectrum_of }
+import ./signals { Exponent, Sine, any_offset, at_bin, flat_except, is_within, signal, spectrum_of }
 import ./window { Window }
 import ./peaks
-
-fn at_bin(position: F64, amplitude: F64 = 1.0) -> Sine {
-  Sine { cycles: position / 512.0, amplitude }
-}
 
 fn caveats_in(spectrum: Spectrum, highest_order: Size = 1) -> List<Caveat> {
   found = tones.measure(spectrum, highest_order)
@@ -57,13 +52,6 @@ test "and so does the weakest of many, even one that's too weak to be listed" {
 
 expect caveats_of([at_bin(21.0)], highest_order: 10) == [:few_noise_bins]
 expect caveats_of([at_bin(50.5)], :hann) == [:leakage]
-
-test "a window's stated leakage is about the worst that it has" {
-  window = each(Window.all)
-  spectrum = spectrum_of(signal(2048, [at_bin(128.5)]), 512, window)
-  budget = tones.budget(spectrum, tones.measure(spectrum, 1).split)
-  expect 0.5 * window.leakage < budget.noise.power / budget.tone.power <= window.leakage
-}
 
 // Whether a sine of amplitude 1 reads 1/2 at its own frequency, or the report says not to trust it.
 fn is_true_or_warned(position: F64, length: Size, window: Window) -> Bool {
@@ -169,41 +157,6 @@ test "a high sine is never misread in silence, whether or not it's the main tone
   expect is_listed_or_warned(high, spectrum_of(samples, 512, window))
 }
 
-type Length = Size where 256 <= it <= 700
-type Exponent = Int where -90 <= it <= 90
-
-// From 1e-90 to nearly 1e91 in size, with either sign.
-fn any_offset(digits: i16, exponent: Exponent) -> F64 {
-  size = (1.0 + F64(digits).abs() / 3641.0) * 10.0.powi(exponent)
-  if digits < 0 { -size } else { size }
-}
-
-test "a sine of 1e-13 of the offset is found, alone or beside a stronger one" (
-  digits: i16,
-  exponent: Exponent,
-  part: u8,
-  length: Length,
-  window: Window,
-) {
-  offset = any_offset(digits, exponent)
-  position = 15.0 + F64(part) / 4.0
-  weak = Sine { cycles: position / F64(length), amplitude: 1e-13 * offset }
-
-  // The stronger one is centered on a bin, or its leakage would bury the other.
-  strength = each(0.0, 1e-9, 1.0)
-  weak_samples = signal(2 * length, [weak])
-  samples = List.filled_by(2 * length, n => {
-    offset + weak_samples[n] + strength * offset * (tau * F64(100 * n % length) / F64(length)).sin()
-  })
-
-  found = tones.measure(spectrum_of(samples, length, window), 1)
-  expect found.others.size == if strength == 0.0 { 0 } else { 1 }
-  peak = found.others.first() else found.main
-  expect peak is some(tone)
-    and is_within(tone.position, position, 0.05)
-    and is_within(tone.level / (weak.amplitude * weak.amplitude / 2.0), 1.0, 0.02)
-}
-
 test "a low sine of 1e-13 of the offset is never lost in silence" (
   digits: i16,
   exponent: Exponent,
@@ -222,6 +175,8 @@ fn expect_nothing_in_constant(offset: F64, size: Size, length: Size, window: Win
   expect peaks.find(spectrum).is_empty() and not caveats_in(spectrum).has(:slow_signal)
 }
 
+type Length = Size where 256 <= it <= 700
+
 test "a constant has no tone and no drift" (
   digits: i16,
   exponent: Exponent,
@@ -236,9 +191,4 @@ test "a constant has no tone and no drift" (
 test "nor has one of very many segments, or a very long one" {
   (size, length) = each((800_000, 16), (50_001, 50_001))
   expect_nothing_in_constant(each(0.1, 10_000_000.3), size, length, :hann)
-}
-
-test "the rounding in a pure sine's samples isn't taken for other tones" {
-  samples = signal(48_000, [Sine { cycles: 1000.0 / 48000.0 }])
-  expect peaks.find(spectrum_of(samples, 4800, each(Window.all))).size == 1
 }

@@ -1,9 +1,7 @@
-import ./signals { Sine, flat_except, is_within, signal, spectrum_of }
+import math { tau }
+import ./signals { Exponent, Sine, any_offset, at_bin, flat_except, is_within, signal, spectrum_of }
+import ./tones
 import ./window { Window }
-
-fn at_bin(position: F64, amplitude: F64 = 1.0) -> Sine {
-  Sine { cycles: position / 512.0, amplitude }
-}
 
 expect median([3.0, 1.0, 2.0]) == 2.0 and median([4.0, 1.0, 2.0, 9.0]) == 3.0
 expect median([]) is none
@@ -112,4 +110,37 @@ test "a peak that could be rounding isn't a tone, and a steady offset leaves les
   var spectrum = flat_except([(0, total), (100, 900.0), (200, 1100.0)])
   spectrum.mean = (steady_part * total).sqrt()
   expect tops(spectrum) == [200]
+}
+
+type Length = Size where 256 <= it <= 700
+
+test "a sine of 1e-13 of the offset is found, alone or beside a stronger one" (
+  digits: i16,
+  exponent: Exponent,
+  part: u8,
+  length: Length,
+  window: Window,
+) {
+  offset = any_offset(digits, exponent)
+  position = 15.0 + F64(part) / 4.0
+  weak = Sine { cycles: position / F64(length), amplitude: 1e-13 * offset }
+
+  // The stronger one is centered on a bin, or its leakage would bury the other.
+  strength = each(0.0, 1e-9, 1.0)
+  weak_samples = signal(2 * length, [weak])
+  samples = List.filled_by(2 * length, n => {
+    offset + weak_samples[n] + strength * offset * (tau * F64(100 * n % length) / F64(length)).sin()
+  })
+
+  found = tones.measure(spectrum_of(samples, length, window), 1)
+  expect found.others.size == if strength == 0.0 { 0 } else { 1 }
+  peak = found.others.first() else found.main
+  expect peak is some(tone)
+    and is_within(tone.position, position, 0.05)
+    and is_within(tone.level / (weak.amplitude * weak.amplitude / 2.0), 1.0, 0.02)
+}
+
+test "the rounding in a pure sine's samples isn't taken for other tones" {
+  samples = signal(48_000, [Sine { cycles: 1000.0 / 48000.0 }])
+  expect find(spectrum_of(samples, 4800, each(Window.all))).size == 1
 }

@@ -9,6 +9,19 @@ import ./window { Window }
 // `cycles` is per sample, so it's the frequency divided by the rate.
 pub data Sine { cycles: F64, amplitude: F64 = 1.0, phase: F64 = 1.0 }
 
+// A sine at this bin, in a segment of `length` samples.
+pub fn at_bin(position: F64, amplitude: F64 = 1.0, length: Size = 512) -> Sine {
+  Sine { cycles: position / F64(length), amplitude }
+}
+
+pub type Exponent = Int where -90 <= it <= 90
+
+// From 1e-90 to nearly 1e91 in size, with either sign.
+pub fn any_offset(digits: i16, exponent: Exponent) -> F64 {
+  size = (1.0 + F64(digits).abs() / 3641.0) * 10.0.powi(exponent)
+  if digits < 0 { -size } else { size }
+}
+
 // `noise` is the RMS level of white noise.
 pub fn signal(size: Size, sines: [Sine], offset: F64 = 0.0, noise: F64 = 0.0) -> List<F64> {
   var rng = random.new(1)

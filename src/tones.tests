@@ -1,9 +1,5 @@
-import ./signals { Sine, flat_except, is_within, signal, spectrum_of }
+import ./signals { Sine, at_bin, flat_except, is_within, signal, spectrum_of }
 import ./window { Window }
-
-fn at_bin(position: F64, amplitude: F64 = 1.0) -> Sine {
-  Sine { cycles: position / 1024.0, amplitude }
-}
 
 fn tones_of(sines: [Sine], highest_order: Size) -> Tones {
   measure(spectrum_of(signal(4096, sines, noise: 1e-7), 1024), highest_order)
@@ -14,7 +10,12 @@ fn clarities(tones: Tones) -> List<Clarity> { tones.overtones.map(overtone => ov
 test "harmonics are measured where they fold back" {
   tone = 217.3
   tones = tones_of(
-    [at_bin(tone), at_bin(2.0 * tone, 0.1), at_bin(3.0 * tone, 0.01), at_bin(5.0 * tone, 0.001)],
+    [
+      at_bin(tone, length: 1024),
+      at_bin(2.0 * tone, 0.1, length: 1024),
+      at_bin(3.0 * tone, 0.01, length: 1024),
+      at_bin(5.0 * tone, 0.001, length: 1024),
+    ],
     5,
   )
   expect clarities(tones) == [:clear, :clear, :no_peak, :clear] and tones.others.is_empty()
@@ -25,20 +26,27 @@ test "harmonics are measured where they fold back" {
 }
 
 test "a tone that isn't a harmonic is listed, and its bins count as noise" {
-  tones = tones_of([at_bin(100.0), at_bin(150.0, 0.1), at_bin(400.0, 0.2)], 3)
+  tones = tones_of(
+    [
+      at_bin(100.0, length: 1024),
+      at_bin(150.0, 0.1, length: 1024),
+      at_bin(400.0, 0.2, length: 1024),
+    ],
+    3,
+  )
   expect tones.others.map(peak => peak.top) == [400, 150]
   expect tones.split.noise.has(150) and tones.split.noise.has(400)
 }
 
 test "at a quarter of the rate, harmonics land on the tone, the offset and each other" {
-  tones = tones_of([at_bin(256.0)], 6)
+  tones = tones_of([at_bin(256.0, length: 1024)], 6)
   expect clarities(tones)[1..] == [:hidden, :hidden, :hidden, :hidden]
   expect tones.overtones.all(overtone => overtone.share.power < 1e-12)
 }
 
 test "a harmonic is crowded by a close harmonic or another tone" {
-  expect clarities(tones_of([at_bin(203.0)], 3)) == [:crowded, :crowded]
-  tones = tones_of([at_bin(100.0), at_bin(205.0, 0.1)], 2)
+  expect clarities(tones_of([at_bin(203.0, length: 1024)], 3)) == [:crowded, :crowded]
+  tones = tones_of([at_bin(100.0, length: 1024), at_bin(205.0, 0.1, length: 1024)], 2)
   expect clarities(tones) == [:crowded] and tones.others.map(peak => peak.top) == [205]
 }
 
@@ -88,8 +96,8 @@ test "a harmonic with no remark of an overlap reads its own power, and no other'
 ) {
   tone = 1024.0 / F64(divisor) + F64(quarter_bins) / 4.0
   present = min(order, highest_order)
-  harmonic = Sine { ..at_bin(F64(present) * tone, 0.01), phase: F64(phase) }
-  for overtone in tones_of([at_bin(tone), harmonic], highest_order).overtones {
+  harmonic = Sine { ..at_bin(F64(present) * tone, 0.01, length: 1024), phase: F64(phase) }
+  for overtone in tones_of([at_bin(tone, length: 1024), harmonic], highest_order).overtones {
     if overtone.clarity is :crowded | :hidden { continue }
     is_present = overtone.harmonic.order == present
     expect is_within(overtone.share.power, if is_present { 5e-5 } else { 0.0 }, 5e-8)

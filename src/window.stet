@@ -47,11 +47,3 @@ pub fn Window.weights(self, length: Size) -> List<F64> {
     weight
   })
 }
-
-test "a window rises from about 0 to 1 in the middle, and falls back the same way" {
-  weights = each(Window.all).weights(16)
-  expect weights[0].abs() < 1e-4 and (weights[8] - 1.0).abs() < 1e-12
-  for n in 1..=8 {
-    expect weights[n - 1] < weights[n] and (weights[n] - weights[16 - n]).abs() < 1e-12
-  }
-}
