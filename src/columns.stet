@@ -129,7 +129,7 @@ fn Contents.add_operands(edit self, plus: F64, minus: F64) {
   kept.minus.push(minus)
 }
 
-pub type Reader { pub readonly choice: Choice, layout: Layout? = none, contents: Contents }
+pub type Reader { choice: Choice, layout: Layout? = none, contents: Contents }
   claim (@contents.operands is none) == (@choice.minus is none)
 
 pub fn Reader.new(take choice: Choice) -> Reader {
@@ -154,6 +154,13 @@ spec fn is_sample_of(sample: F64, line: [u8], layout: Layout) -> Bool {
 }
 
 fn Reader.is_comment(self, line: [u8]) -> Bool {
+  // Only a line that starts with # is a comment, and never if its first field is an error.
+  claim if result {
+    separator = @layout?.separator else fields.find_separator(line)
+    line.trim().starts_with("#")
+      and not words.is_spreadsheet_error(line.trim().cut(separator.byte).0.trim())
+  }
+
   comments.is_table_comment(line, @layout.map(layout => RowShape {
     separator: layout.separator,
     field_count: layout.field_count,

@@ -27,10 +27,6 @@ fn is_indented_row(line: [u8], rows: RowShape?) -> Bool {
 
 // `rows` is none until the first row has been read.
 pub inline fn is_table_comment(line: [u8], rows: RowShape?) -> Bool {
-  claim if result {
-    line.trim().starts_with("#") and not words.is_spreadsheet_error(first_field_of(line, rows))
-  }
-
   // Most lines are rows, and this spares them the search for a field.
   if not line.trim().starts_with("#") { return false }
   opens_comment(first_field_of(line, rows)) and not is_indented_row(line, rows)
